@@ -1,0 +1,107 @@
+// The deck, what stands on it, and how that rolls when the ship tilts.
+import ./grid { Heading, Square }
+
+pub type Ground = sea | planks | bollard | funnel
+pub type Kind = table | sleeper | trolley | piano
+
+pub table Shape | width: Int | height: Int {
+  single        | 1          | 1
+  lengthwise    | 2          | 1
+  crosswise     | 1          | 2
+}
+
+// Something on wheels. It covers `at` and `far_end()`, which are the same square if it's small.
+pub data Piece { kind: Kind, at: Square, shape: Shape = :single }
+
+pub fn Piece.far_end(self) -> Square {
+  Square { x: @at.x + @shape.width - 1, y: @at.y + @shape.height - 1 }
+}
+
+pub fn Piece.covers(self, square: Square) -> Bool { square == @at or square == @far_end() }
+
+fn Piece.rolled(self, downhill: Heading) -> Piece { Piece { ..self, at: @at.toward(downhill) } }
+
+pub data Deck {
+  ground: List<List<Ground>>,
+  pieces: List<Piece>,
+  player: Square,
+  wedges: List<Square> = [],
+}
+
+pub fn Deck.ground_at(self, square: Square) -> Ground {
+  row = @ground.get(square.y) else return :sea
+  row.get(square.x) else :sea
+}
+
+pub fn Deck.piece_at(self, square: Square) -> Piece? {
+  @pieces.first_where(piece => piece.covers(square))
+}
+
+pub fn Deck.has_at(self, kind: Kind, square: Square) -> Bool {
+  @pieces.any(piece => piece.kind == kind and piece.covers(square))
+}
+
+// Whether a foot or a wedge can be put here.
+pub fn Deck.is_open(self, square: Square) -> Bool {
+  @ground_at(square) == :planks and not @pieces.any(piece => piece.covers(square))
+}
+
+fn Deck.takes_wheels(self, square: Square) -> Bool {
+  @ground_at(square) == :planks and square != @player and not @wedges.has(square)
+}
+
+// Everything is on the planks, and no two things share a square.
+pub spec fn is_shipshape(deck: Deck) -> Bool {
+  deck.ground_at(deck.player) == :planks
+    and (every wedge in deck.wedges { deck.ground_at(wedge) == :planks and wedge != deck.player })
+    and (every piece in deck.pieces {
+      deck.takes_wheels(piece.at) and deck.takes_wheels(piece.far_end())
+    })
+    and (every i, a in deck.pieces {
+      every j, b in deck.pieces { i == j or not (a.covers(b.at) or a.covers(b.far_end())) }
+    })
+}
+
+// Whether `after` is the same piece, where it was or straight downhill from there.
+pub spec fn is_downhill_of(after: Piece, before: Piece, downhill: Heading) -> Bool {
+  (dx, dy) = (after.at.x - before.at.x, after.at.y - before.at.y)
+  after.kind == before.kind
+    and after.shape == before.shape
+    and dx * downhill.dy == dy * downhill.dx
+    and dx * downhill.dx + dy * downhill.dy >= 0
+}
+
+pub fn Deck.can_roll(self, index: Int, downhill: Heading) -> Bool {
+  require 0 <= index < @pieces.size
+
+  rolled = @pieces[index].rolled(downhill)
+  for i, other in @pieces {
+    if i != index and (other.covers(rolled.at) or other.covers(rolled.far_end())) { return false }
+  }
+
+  @takes_wheels(rolled.at) and @takes_wheels(rolled.far_end())
+}
+
+fn Deck.next_to_roll(self, downhill: Heading) -> Int? {
+  for index in 0..@pieces.size {
+    if @can_roll(index, downhill) { return index }
+  }
+
+  none
+}
+
+// Pieces roll a square at a time, so that none can jump over what's in its way.
+pub fn Deck.tilted(self, downhill: Heading) -> Deck {
+  claim identical(result, Deck { ..self, pieces: result.pieces })
+  claim result.pieces.size == @pieces.size
+  claim every i, piece in result.pieces { is_downhill_of(piece, @pieces[i], downhill) }
+  claim every i in 0..result.pieces.size { not result.can_roll(i, downhill) }
+  claim if is_shipshape(self) { is_shipshape(result) }
+
+  var deck = self
+  while deck.next_to_roll(downhill) is some(index) {
+    deck.pieces[index] = deck.pieces[index].rolled(downhill)
+  }
+
+  deck
+}
