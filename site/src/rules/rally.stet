@@ -1,0 +1,99 @@
+// One turn of the game: the player moves, the ship tilts, and then the ball flies on.
+import ./ball { Ball, Flight }
+import ./deck { Deck }
+import ./grid { Heading, Square, Tilt }
+
+pub type Move = wait | step(Heading) | wedge(Heading) | swing(Heading)
+
+pub type Refusal = rally_over | must_swing | no_ball | no_wedge | diagonal | blocked
+
+pub type Stage = serving | in_play | on_the_bat | lost | complete
+
+pub type Roll = List<Tilt> where it.size > 0
+
+pub data Rally {
+  roll: Roll,
+  returns_needed: Int,
+  deck: Deck,
+  spare_wedges: Int = 0,
+  ball: Ball = :held,
+  returns: Int = 0,
+  turn: Int = 0,
+}
+
+// With `later` at 0, this is the tilt that follows the next move.
+pub fn Rally.tilt(self, later: Int = 0) -> Tilt { @roll[(@turn + later).floor_mod(@roll.size)] }
+
+pub fn Rally.coming_tilts(self, count: Size) -> List<Tilt> {
+  List.filled_by(count, later => @tilt(later: later))
+}
+
+pub fn Rally.stage(self) -> Stage {
+  match @ball {
+    :flying(_) => :in_play
+    :lost(_) => :lost
+    :held if @returns >= @returns_needed => :complete
+    :held if @returns == 0 => :serving
+    :held => :on_the_bat
+  }
+}
+
+pub fn Rally.is_over(self) -> Bool { @stage() is :lost | :complete }
+
+// Why a move can't be made, or none if it can.
+pub fn Rally.refusal(self, move: Move) -> Refusal? {
+  if @is_over() { return :rally_over }
+  match move {
+    :swing(_) => if @ball is :held { none } else { :no_ball }
+    _ if @stage() == :on_the_bat => :must_swing
+    :wait => none
+    :wedge(_) if @spare_wedges <= 0 => :no_wedge
+    :step(way) | :wedge(way) if way.is_diagonal() => :diagonal
+    :wedge(way) if @deck.wedges.has(@beside(way)) => :blocked
+    :step(way) | :wedge(way) => if @deck.is_open(@beside(way)) { none } else { :blocked }
+  }
+}
+
+fn Rally.beside(self, way: Heading) -> Square { @deck.player.toward(way) }
+
+// The rally a turn later, or none if the move is refused.
+pub fn Rally.after(self, move: Move) -> Rally? {
+  if @refusal(move) is not none { return none }
+
+  var next = self
+  next.make(move)
+  if @tilt().downhill is some(downhill) { next.deck = next.deck.tilted(downhill) }
+  if next.ball is :flying(flight) {
+    next.ball = flight.fly(next.deck)
+    if next.ball is :held { next.returns += 1 }
+  }
+
+  next.turn += 1
+  next
+}
+
+fn Rally.make(edit self, move: Move) {
+  match move {
+    :wait => {}
+    :step(way) => @step_to(@beside(way))
+    :wedge(way) => {
+      @deck.wedges.push(@beside(way))
+      @spare_wedges -= 1
+    }
+    :swing(heading) => @ball = :flying(Flight { at: @deck.player, heading, striker: :player })
+  }
+}
+
+// Stepping onto a wedge picks it up.
+fn Rally.step_to(edit self, square: Square) {
+  @deck.player = square
+  @spare_wedges += @deck.wedges.count(wedge => wedge == square)
+  @deck.wedges.retain(wedge => wedge != square)
+}
+
+// The rally after all of these moves, or none if any is refused.
+pub fn Rally.after_all(self, moves: [Move]) -> Rally? {
+  var rally = self
+  for move in moves { rally = try rally.after(move) }
+  rally
+}
