@@ -91,7 +91,7 @@ fn Deck.next_to_roll(self, downhill: Heading) -> Int? {
 }
 
 // Pieces roll a square at a time, so that none can jump over what's in its way.
-pub fn Deck.tilted(self, downhill: Heading) -> Deck {
+pub fn Deck.tilted(take self, downhill: Heading) -> Deck {
   claim identical(result, Deck { ..self, pieces: result.pieces })
   claim result.pieces.size == @pieces.size
   claim every i, piece in result.pieces { is_downhill_of(piece, @pieces[i], downhill) }

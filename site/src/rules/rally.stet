@@ -60,7 +60,7 @@ fn Rally.beside(self, way: Heading) -> Square { @deck.player.toward(way) }
 pub fn Rally.after(self, move: Move) -> Rally? {
   if @refusal(move) is not none { return none }
 
-  var next = self
+  var next = copy self
   next.make(move)
   if @tilt().downhill is some(downhill) { next.deck = next.deck.tilted(downhill) }
   if next.ball is :flying(flight) {
