@@ -1,0 +1,46 @@
+// Every turn of one rally, for undo and redo. There's no limit to how many it keeps.
+import ./rally { Move, Rally }
+
+// `moves[i]` led from `pages[i]` to `pages[i + 1]`. The pages after `turn` have been undone.
+pub type Logbook {
+  pub readonly pages: List<Rally>,
+  pub readonly moves: List<Move>,
+  pub readonly turn: Int,
+}
+  claim 0 <= @turn <= @moves.size and @pages.size == @moves.size + 1
+
+pub fn Logbook.new(take start: Rally) -> Logbook { Logbook { pages: [start], moves: [], turn: 0 } }
+
+pub fn Logbook.now(self) -> read Rally { @pages[@turn] }
+
+// Returns false if the rules refuse the move.
+pub fn Logbook.play(edit self, move: Move) -> Bool {
+  claim result == ((old self).now().refusal(move) is none)
+  claim if result { @turn == old @turn + 1 } else { identical(self, old self) }
+  claim every earlier in 0..=old @turn { @pages[earlier] == (old @pages)[earlier] }
+
+  next = @now().after(move) else return false
+  @pages.truncate(@turn + 1)
+  @moves.truncate(@turn)
+  @pages.push(next)
+  @moves.push(move)
+  @turn += 1
+  true
+}
+
+// Turns to any page, or to the nearest that there is. Undo, redo and starting over all come here.
+pub fn Logbook.turn_to(edit self, turn: Int) {
+  claim identical(@pages, old @pages)
+  claim if 0 <= turn < @pages.size { @turn == turn and @now() == (old @pages)[turn] }
+
+  @turn = turn.clamp(0, @moves.size)
+}
+
+// How many turns, from the start, were played as the route has them.
+pub fn Logbook.turns_along(self, route: [Move]) -> Int {
+  for turn in 0..@turn {
+    if route.get(turn) != @moves[turn] { return turn }
+  }
+
+  @turn
+}
