@@ -14,6 +14,8 @@
   --peach: #f6b888;
   --lilac: #c9b6f2;
   --wood: #dfb27c;
+  --outline: #eeeee466;
+  --hand-drawn: 14px 6px 12px 7px / 7px 13px 6px 14px;
   --font-sans: "Iowan Old Style", "Palatino Linotype", Palatino, Georgia, "Liberation Serif", serif;
   --font-size: 17px;
 }
@@ -22,6 +24,28 @@ body {
   background: var(--slate) url(/dust.svg);
   color: var(--chalk);
 }
+
+button {
+  border: 2px solid var(--outline);
+  border-radius: var(--hand-drawn);
+  background: none;
+  box-shadow: none;
+  color: var(--chalk);
+  font-size: 1rem;
+  font-weight: 400;
+  touch-action: manipulation;
+}
+
+button:hover:enabled { background: #ffffff12 }
+button:disabled { opacity: 0.4 }
+
+button[aria-pressed="true"], button.bright {
+  border-color: currentColor;
+  background: #f5dc861a;
+  color: var(--yellow);
+}
+
+@keyframes appear { from { opacity: 0 } }
 
 /* Whatever has this class is drawn in chalk, in its current color. */
 .chalk {

@@ -1,6 +1,22 @@
+// The slate, and where everything goes on it.
+import ./game
+import ./panels/controls { Controls }
+import ./panels/heading { CrossingHeading }
+import ./panels/status { Status }
+import ./panels/tilts { Tilts }
 import ./picture/scene { Scene }
-import ./rules/voyage { crossings }
 
 view Page() {
-  <main class="dark"><Scene deck={crossings[0].start().deck}/></main>
+  <main class="dark slate">
+    <header>
+      <h1>"Rally with a Sleeping Passenger"</h1>
+    </header>
+    <div class="about"><CrossingHeading/></div>
+    <div class="board">
+      <Tilts/>
+      <Scene deck={game.rally.deck}/>
+      <Status/>
+    </div>
+    <div class="hands"><Controls/></div>
+  </main>
 }

@@ -1,4 +1,5 @@
 import test_tabs { css, open_tab }
+import ./helpers { is_at, play, score, status }
 
 with test_tabs
 
@@ -9,4 +10,56 @@ test "the first crossing is drawn as its plan has it" {
   expect tab.attribute(css(".piece.of-table"), "transform") == "translate(350 450)"
   expect tab.attribute(css(".funnel"), "transform") == "translate(450 150)"
   expect tab.attribute(css(".bollard"), "transform") == "translate(650 350)"
+}
+
+test "the first rally can be played with the buttons, and is reported as it goes" {
+  tab = open_tab("/")
+  play(tab, "!e")
+  expect status(tab) == "The ball needs the table under the cross in 2 turns."
+  play(tab, ". . .")
+  expect status(tab) == "The ball needs Mr. Fenn in the ring after the next tilt."
+  expect is_at(tab, ".piece.of-table", 3, 2) and is_at(tab, ".piece.of-sleeper", 6, 0)
+  play(tab, ". . . .")
+  expect status(tab) == "The ball needs you in the ring in 2 turns."
+  expect score(tab) == ["0 of 1", "0", "8"]
+  play(tab, ". .")
+  expect status(tab).starts_with("Rally complete in 10 turns.")
+  expect score(tab) == ["1 of 1", "0", "10"]
+}
+
+test "ten tilts are shown, even once the ball is lost" {
+  tab = open_tab("/")
+  expect tab.texts(css(".tilt")).join(" ")
+    == "level port port level starboard starboard level port port level"
+  play(tab, "!n . .")
+  expect status(tab).starts_with("Plop.")
+  expect tab.texts(css(".tilt")).join(" ")
+    == "level starboard starboard level port port level starboard starboard level"
+  expect tab.attribute(css(".tilts li:nth-child(2) .arrow path"), "transform") == "rotate(180)"
+}
+
+test "a refused move says why, and takes no turn" {
+  tab = open_tab("/")
+  tab.click("Wedge")
+  expect status(tab) == "You have no wedge in your pocket."
+  play(tab, "w w")
+  expect status(tab) == "There's no room there." and score(tab)[2] == "1"
+  play(tab, "!e")
+  tab.click("Swing")
+  expect status(tab) == "The ball is still in the air."
+}
+
+test "a lost ball can be undone, and starting over can be redone" {
+  tab = open_tab("/")
+  expect tab.is_disabled("Undo") and tab.is_disabled("Redo")
+  play(tab, "s !e . .")
+  expect status(tab).starts_with("There was no table under the bounce.")
+  tab.click("Undo")
+  expect status(tab) == "The ball needs the table under the cross after the next tilt."
+  tab.click("Start over")
+  play(tab, "")
+  expect is_at(tab, ".piece.of-player", 1, 2) and is_at(tab, ".piece.of-table", 3, 4)
+  tab.click("Redo")
+  play(tab, "e")
+  expect is_at(tab, ".piece.of-player", 2, 3) and tab.is_disabled("Redo")
 }

@@ -1,0 +1,34 @@
+.slate {
+  display: grid;
+  grid-template:
+    "header header" auto
+    "about board" auto
+    "hands board" 1fr
+    / 300px minmax(0, 1fr);
+  gap: 16px 28px;
+  min-height: 100dvh;
+  padding: 16px max(28px, 50vw - 800px) 6px;
+  border: 10px solid;
+  border-image: linear-gradient(115deg, #7d5a36, #9a7446 30%, #74512f 55%, #97703f 80%, #6d4c2c) 10;
+  background: none;
+  box-shadow: inset 0 0 70px #0008, inset 0 0 4px 1px #000a;
+  color: var(--chalk);
+  outline: none;
+}
+
+header { grid-area: header; display: flex; gap: 8px 16px; align-items: center; justify-content: space-between }
+h1 { min-width: 0; font-size: 1.7rem }
+.about { grid-area: about }
+.board { grid-area: board; display: grid; grid-template-columns: minmax(0, 1fr); align-content: start }
+.hands { grid-area: hands; display: grid; gap: 14px; align-content: start }
+
+@media (max-width: 860px) {
+  .slate {
+    grid-template: "header" "about" "board" "hands" 1fr / minmax(0, 1fr);
+    gap: 8px;
+    padding: 10px 10px 20px;
+    border-width: 5px;
+  }
+
+  .hands { width: min(100%, 360px); margin-inline: auto }
+}

@@ -1,0 +1,24 @@
+import test_tabs { BrowserTab, css, wait }
+import ./rules/plan { read_moves }
+import ./words
+
+// Plays moves with the buttons, and lets the picture catch up.
+pub fn play(tab: BrowserTab, moves: Str) {
+  for move in read_moves(moves) {
+    if move is :swing(_) { tab.click("Swing") }
+    if move is :wedge(_) { tab.click("Wedge") }
+    tab.click(words.for_move(move))
+  }
+
+  wait(3s)
+}
+
+pub fn status(tab: BrowserTab) -> Text { tab.texts(css(".report [role=status]")).join("") }
+
+// The returns, the spare wedges and the turns.
+pub fn score(tab: BrowserTab) -> List<Text> { tab.texts(css(".crossing dd")) }
+
+// Whether something is drawn in the middle of a square.
+pub fn is_at(tab: BrowserTab, selector: Str, x: Int, y: Int) -> Bool {
+  tab.attribute(css(selector), "transform") == "translate({x * 100 + 50} {y * 100 + 50})"
+}

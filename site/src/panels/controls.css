@@ -1,0 +1,16 @@
+.controls {
+  display: grid;
+  grid-template-columns: 1fr auto;
+  gap: 14px;
+  align-content: start;
+}
+
+.tools, .pad { display: grid; gap: 6px; grid-auto-rows: 46px }
+.tools button { font-size: 1.1rem }
+.pad { grid-template-columns: repeat(3, 48px) }
+.pad button { padding: 0; font-size: 0.9rem }
+.pad :global(.arrow) { width: 30px; height: 30px }
+.unused { visibility: hidden }
+.refused { opacity: 0.4 }
+.wipes { grid-column: 1 / -1; display: flex; gap: 6px }
+.wipes button { flex: auto }

@@ -1,0 +1,46 @@
+// The buttons that play the game.
+import ../game { Tool }
+import ../rules/grid { Heading }
+import ../rules/rally { Move }
+import ../words
+import ./arrow { Arrow }
+
+const pad: List<Heading?> = [:nw, :n, :ne, :w, none, :e, :sw, :s, :se]
+
+pub view Controls() {
+  <section class="controls" aria-label="Controls">
+    <div class="tools" role="group" aria-label="What to do">
+      for tool in Tool.all {
+        <button
+          class.refused={game.objection_to(tool) is not none}
+          aria-pressed={game.tool == tool}
+          on.click={game.choose(tool)}
+        >
+          {tool.label}
+        </button>
+      }
+    </div>
+    <div class="pad" role="group" aria-label="Which way">
+      for i, way in pad key i { <PadButton way={way}/> }
+    </div>
+    <div class="wipes">
+      <button disabled={game.log.turn == 0} on.click={game.undo()}>"Undo"</button>
+      <button disabled={game.log.turn == game.log.moves.size} on.click={game.redo()}>"Redo"</button>
+      <button disabled={game.log.turn == 0} on.click={game.turn_to(0)}>"Start over"</button>
+    </div>
+  </section>
+}
+
+view PadButton(way: Heading?) {
+  live move = way.map(heading => game.tool.move(heading)) else Move.wait
+  live is_unused = game.tool != :swing and (way?.is_diagonal() else false)
+
+  <button
+    class.unused={@is_unused}
+    class.refused={game.rally.refusal(@move) is not none}
+    aria-label={words.for_move(@move)}
+    on.click={game.play(@move)}
+  >
+    if way is none { "Wait" } else { <Arrow heading={way}/> }
+  </button>
+}

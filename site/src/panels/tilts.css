@@ -1,0 +1,42 @@
+.tilts { display: flex; gap: 12px; width: 100%; max-width: 800px; margin-inline: auto }
+
+h2 {
+  width: min-content;
+  margin-top: 20px;
+  font: italic 1rem/1.15 var(--font-sans);
+  color: var(--blue);
+  text-align: right;
+}
+
+ol { position: relative; flex: 1; height: 96px; margin: 0; padding: 0; list-style: none }
+
+li {
+  position: absolute;
+  display: grid;
+  justify-items: center;
+  align-content: start;
+  width: 10%;
+  height: 100%;
+  margin: 0;
+  padding-top: 3px;
+  border: 2px solid transparent;
+  border-radius: var(--hand-drawn);
+  color: var(--blue);
+  font-size: 0.8rem;
+  line-height: 1.2;
+  transition: left 0.4s, color 0.4s, border-color 0.4s;
+  animation: appear 0.6s;
+}
+
+li :global(.arrow) { width: 36px; height: 36px; stroke-width: 4.5 }
+.next { color: var(--chalk); border-color: var(--outline) }
+.when { color: var(--faint) }
+
+@media (max-width: 620px) {
+  .tilts { display: block }
+  h2 { width: auto; margin: 0 0 2px; font-size: 0.85rem; text-align: left }
+  ol { height: 64px }
+  li { font-size: 0.7rem }
+  li :global(.arrow) { width: 26px; height: 26px }
+  .tilt { position: absolute; width: 1px; height: 1px; overflow: hidden; clip-path: inset(50%) }
+}

@@ -1,0 +1,80 @@
+// What the page says about the rally.
+import ./rules/ball { Flight, turns_to_bat, turns_to_bounce }
+import ./rules/deck { Deck, Kind }
+import ./rules/grid { Square }
+import ./rules/rally { Move, Rally, Refusal }
+
+pub fn for_move(move: Move) -> Text {
+  match move {
+    :wait => "Wait"
+    :step(way) => "Step {way.words}"
+    :wedge(way) => "Wedge {way.words}"
+    :swing(way) => "Swing {way.words}"
+  }
+}
+
+pub table for_refusal(refusal: Refusal) -> Str {
+  :rally_over => "This rally is over. Undo wipes back as far as you like."
+  :must_swing => "The ball is on your bat, and won't wait. Swing!"
+  :no_ball    => "The ball is still in the air."
+  :no_wedge   => "You have no wedge in your pocket."
+  :diagonal   => "Only the ball goes on the slant."
+  :blocked    => "There's no room there."
+}
+
+pub fn for_rally(rally: Rally) -> Text {
+  match rally.ball {
+    :flying(flight) => for_flight(flight)
+    :lost(fall) => "{for_fall(fall, rally.deck)} Undo, and nobody need know."
+    :held if rally.stage() == :complete => "Rally complete in {rally.turn} turns."
+    :held if rally.stage() == :on_the_bat => "It's back on your bat. Swing again."
+    :held => "You have the ball. Take your time, and swing when you're ready."
+  }
+}
+
+fn for_flight(flight: Flight) -> Text {
+  if flight.flown < turns_to_bounce {
+    return "The ball needs the table under the cross {in_turns(turns_to_bounce - flight.flown)}."
+  }
+
+  receiver = if flight.striker == :player { "Mr. Fenn" } else { "you" }
+  "The ball needs {receiver} in the ring {in_turns(turns_to_bat - flight.flown)}."
+}
+
+fn in_turns(turns: Int) -> Text {
+  if turns == 1 { "after the next tilt" } else { "in {turns} turns" }
+}
+
+fn for_fall(fall: Flight, deck: Deck) -> Text {
+  if deck.ground_at(fall.at) == :sea { return "Plop. The ball is in the sea." }
+  if deck.ground_at(fall.at) == :funnel { return "Bong. The ball hit the funnel." }
+  if deck.has_at(:trolley, fall.at) { return "Plip. The ball is in the tea." }
+  if deck.has_at(:piano, fall.at) { return "Plink. The ball came down inside the piano." }
+  if fall.flown == turns_to_bounce { return "There was no table under the bounce." }
+  if fall.striker == :player {
+    "Mr. Fenn wasn't there to meet it."
+  } else {
+    "You weren't there to meet it."
+  }
+}
+
+table for_kind(kind: Kind) -> Str {
+  :table   => "The table"
+  :sleeper => "Mr. Fenn"
+  :trolley => "A trolley"
+  :piano   => "The piano"
+}
+
+fn for_square(square: Square) -> Text { "row {square.y + 1} column {square.x + 1}" }
+
+// Stands in for the picture, for someone who can't see it.
+pub fn for_deck(deck: Deck) -> Text {
+  var text = "You are at {for_square(deck.player)}."
+  for piece in deck.pieces {
+    text += " {for_kind(piece.kind)} is at {for_square(piece.at)}"
+    text += if piece.shape == :single { "." } else { " and {for_square(piece.far_end())}." }
+  }
+
+  for wedge in deck.wedges { text += " A wedge is at {for_square(wedge)}." }
+  text
+}
