@@ -14,7 +14,7 @@ view Page() {
     <div class="about"><CrossingHeading/></div>
     <div class="board">
       <Tilts/>
-      <Scene deck={game.rally.deck}/>
+      <Scene log={game.log} playhead={game.playhead}/>
       <Status/>
     </div>
     <div class="hands"><Controls/></div>

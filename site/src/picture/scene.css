@@ -1,0 +1,18 @@
+/* The picture is as large as it can be without pushing the words under it off the screen. */
+.scene {
+  position: relative;
+  width: min(100%, max(560px, (100dvh - 275px) * 1150 / 750));
+  aspect-ratio: 1150 / 750;
+  margin-inline: auto;
+  perspective: 130vw;
+  animation: appear 0.7s;
+}
+
+svg { position: absolute; inset: 0; width: 100%; height: 100% }
+.sea { animation: drift 5s ease-in-out infinite alternate }
+.of-wedge { animation: appear 0.25s }
+
+@keyframes drift {
+  from { translate: -0.7% 0 }
+  to { translate: 0.7% 0.5% }
+}
