@@ -1,10 +1,12 @@
-// The whole picture. It's in layers, so that the ship can lean while the sea stays flat.
+// The whole picture. It's in layers, so the ship can lean while the sea and the ball don't.
 import ../rules/logbook { Logbook }
 import ../words
+import ./arc { Ball, Marks, StruckBall }
 import ./chalk { center }
 import ./figures { Figure, Player, Wedge }
 import ./frame { Frame, frame_at }
 import ./ship { Sea, Ship }
+import ./shot { bat_height, bat_reach, shot_at }
 import ./smears { Smears }
 
 pub view Scene(log: Logbook, playhead: F64) {
@@ -12,6 +14,7 @@ pub view Scene(log: Logbook, playhead: F64) {
   live view_box = "-110 {@bare_deck.ground.size * 50 - 385} 1150 750"
   live frame = frame_at(log, playhead)
   live lean = @frame.lean()
+  live struck = shot_at(log, playhead)
 
   <div class="scene" role="img" aria-label={words.for_deck(log.now().deck)}>
     <svg class="chalk sea" viewBox={@view_box}><Sea deck={@bare_deck}/></svg>
@@ -23,6 +26,14 @@ pub view Scene(log: Logbook, playhead: F64) {
       <Smears log={log} playhead={playhead}/>
       <Ship deck={@bare_deck} lean={@lean}/>
       <Company frame={@frame}/>
+      if @struck is some(struck) and not struck.is_lost { <Marks flight={struck.flight}/> }
+    </svg>
+    <svg class="air" viewBox={@view_box}>
+      if @struck is some(struck) {
+        <StruckBall shot={struck}/>
+      } else {
+        <Ball at={@frame.player().moved(F64(@frame.facing()) * bat_reach, -bat_height)}/>
+      }
     </svg>
   </div>
 }

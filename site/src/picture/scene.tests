@@ -34,3 +34,35 @@ test "a move made while the picture is still rewinding ends up in the right plac
   play(tab, "s")
   expect is_at(tab, ".piece.of-player", 1, 3) and is_at(tab, ".piece.of-table", 3, 4)
 }
+
+test "the ball moves a square a turn, and its marks show where it will come down" {
+  tab = open_tab("/")
+  expect tab.count(css(".dots")) == 0 and tab.count(css(".ball")) == 1
+  play(tab, "!e")
+  expect is_at(tab, ".shadow", 2, 2) and is_at(tab, ".cross", 4, 2)
+  expect is_at(tab, ".ring.of-sleeper", 6, 2)
+  play(tab, ". .")
+  expect is_at(tab, ".ball", 4, 2) and tab.count(css(".cross")) == 0
+  play(tab, ". .")
+  expect is_at(tab, ".shadow", 6, 2) and is_at(tab, ".cross", 3, 2)
+  expect is_at(tab, ".ring.of-player", 1, 2)
+}
+
+test "the arc is the same line from the swing to the sleeper's bat, however the ship tilts" {
+  tab = open_tab("/")
+  var arcs = Set<Text>()
+  for move in ["!e", ".", ".", "."] {
+    play(tab, move)
+    arc = (tab.attribute(css(".behind"), "d") else "") + (tab.attribute(css(".ahead"), "d") else "")
+    expect arc.contains("M450 250 h0") and arc.ends_with("M628 217 h0 ")
+    arcs.add(arc)
+  }
+
+  expect arcs.size == 1
+}
+
+test "a lost ball is drawn where it fell" {
+  tab = open_tab("/")
+  play(tab, "!se . .")
+  expect is_at(tab, ".fall", 4, 5) and tab.count(css(".ring")) == 0
+}

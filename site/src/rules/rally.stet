@@ -56,14 +56,21 @@ pub fn Rally.refusal(self, move: Move) -> Refusal? {
 
 fn Rally.beside(self, way: Heading) -> Square { @deck.player.toward(way) }
 
+// How the ball will set off on this turn, if it's in the air or the move puts it there.
+pub fn Rally.flight_with(self, move: Move) -> Flight? {
+  if @ball is :flying(flight) { return flight }
+  :swing(heading) = move else return none
+  Flight { at: @deck.player, heading, striker: :player }
+}
+
 // The rally a turn later, or none if the move is refused.
 pub fn Rally.after(self, move: Move) -> Rally? {
   if @refusal(move) is not none { return none }
 
   var next = copy self
-  next.make(move)
+  next.change_deck(move)
   if @tilt().downhill is some(downhill) { next.deck = next.deck.tilted(downhill) }
-  if next.ball is :flying(flight) {
+  if @flight_with(move) is some(flight) {
     next.ball = flight.fly(next.deck)
     if next.ball is :held { next.returns += 1 }
   }
@@ -72,15 +79,14 @@ pub fn Rally.after(self, move: Move) -> Rally? {
   next
 }
 
-fn Rally.make(edit self, move: Move) {
+fn Rally.change_deck(edit self, move: Move) {
   match move {
-    :wait => {}
+    :wait | :swing(_) => {}
     :step(way) => @step_to(@beside(way))
     :wedge(way) => {
       @deck.wedges.push(@beside(way))
       @spare_wedges -= 1
     }
-    :swing(heading) => @ball = :flying(Flight { at: @deck.player, heading, striker: :player })
   }
 }
 

@@ -1,0 +1,50 @@
+// The ball, its dotted arc, and the marks on deck that show where it will come down.
+import ../rules/ball { Flight, turns_to_bat, turns_to_bounce }
+import ./chalk { Point, center }
+import ./shot { Shot, dots, point_on, shadow_on }
+
+pub view Arc(shot: Shot) {
+  <path class="dots behind" d={dots(shot.behind)}/>
+  <path class="dots ahead" d={dots(shot.ahead())}/>
+}
+
+pub view Ball(at: Point) {
+  <circle class="ball" r="11" transform={at.translation()}/>
+}
+
+pub view StruckBall(shot: Shot) {
+  live ground = shadow_on(shot.flight, shot.progress)
+
+  <Arc shot={shot}/>
+  if shot.is_lost {
+    <g class="fall" transform={@ground.translation()}>
+      <ellipse cy="8" rx="24" ry="10"/>
+      <ellipse cy="8" rx="40" ry="18" opacity="0.5"/>
+      <path d="M-18 -14 l-9 -12 M0 -20 v-15 M18 -14 l9 -12"/>
+    </g>
+    <Ball at={@ground}/>
+  } else {
+    <ellipse class="shadow" rx="13" ry="5" transform={@ground.translation()}/>
+    <Ball at={point_on(shot.flight, shot.progress)}/>
+  }
+}
+
+fn place_on_turn(flight: Flight, turn: Int) -> Text {
+  center(flight.at.toward(flight.heading, squares: turn - flight.flown)).translation()
+}
+
+// Each mark is in the color of what has to be there.
+pub view Marks(flight: Flight) {
+  if flight.flown < turns_to_bounce {
+    <path
+      class="cross bold of-table"
+      d="M-17 -16 Q0 -2 18 17 M17 -17 Q-2 0 -17 17"
+      transform={place_on_turn(flight, turns_to_bounce)}
+    />
+  }
+  <path
+    class="ring of-{if flight.striker == :player { "sleeper" } else { "player" }}"
+    d="M8 -45 C-60 -52 -62 44 -2 45 C58 47 62 -38 -8 -39"
+    transform={place_on_turn(flight, turns_to_bat)}
+  />
+}

@@ -1,0 +1,77 @@
+// The shape of a shot. It's made of five legs, each of which is the flight as one turn begins.
+import ../rules/ball { Flight, turns_to_bat, turns_to_bounce }
+import ../rules/logbook { Logbook }
+import ./chalk { Point, center }
+
+const dots_per_leg = 6
+
+// Where the figures hold their bats, from the middle of their squares.
+pub const bat_reach = 22.0
+pub const bat_height = 33.0
+
+// The ball is `progress` of the way along the leg that `flight` begins.
+pub data Shot {
+  behind: List<Flight> = [],
+  flight: Flight,
+  progress: F64 = 0.0,
+  is_lost: Bool = false,
+}
+
+pub fn shot_at(log: Logbook, playhead: F64) -> Shot? {
+  turn = playhead.floor().to_int_clamped(0, log.moves.size)
+  progress = playhead - F64(turn)
+  ball = log.pages[turn].ball
+  flight = match ball {
+    :flying(flight) | :lost(flight) => flight
+    :held if progress > 0.0 => try leg_in(log, turn)
+    :held => return none
+  }
+
+  behind = List
+    .filled_by(flight.flown, leg => turn - flight.flown + leg)
+    .filter_map(past => leg_in(log, past))
+  Shot { behind, flight, progress, is_lost: ball is :lost(_) }
+}
+
+fn leg_in(log: Logbook, turn: Int) -> Flight? {
+  log.pages[turn].flight_with(try log.moves.get(turn))
+}
+
+// The legs that are still to come, if nothing gets in the way.
+pub fn Shot.ahead(self) -> List<Flight> {
+  var legs = List<Flight>(), leg = @flight
+  while not @is_lost and leg.flown < turns_to_bat {
+    legs.push(leg)
+    leg = leg.onward()
+  }
+
+  legs
+}
+
+pub fn shadow_on(leg: Flight, progress: F64) -> Point {
+  center(leg.at).toward(center(leg.onward().at), progress)
+}
+
+// The ball goes in two hops: from a bat down to the table, and from the table up to a bat.
+pub fn point_on(leg: Flight, progress: F64) -> Point {
+  past_bounce = F64(leg.flown - turns_to_bounce) + progress
+  hop_length = F64(if past_bounce < 0.0 { turns_to_bounce } else { turns_to_bat - turns_to_bounce })
+  share = past_bounce / hop_length
+  hump = share.abs() * (1.0 - share.abs()) * hop_length * 84.0
+
+  // An arc straight up or down the picture would look like a line, so it bows to one side.
+  sideways = if leg.heading.dx == 0 { hump * 0.8 } else { F64(-leg.heading.dx) * share * bat_reach }
+  shadow_on(leg, progress).moved(sideways, -hump - share.abs() * bat_height)
+}
+
+// Path data in which each dot is a line of no length.
+pub fn dots(legs: [Flight]) -> Text {
+  var path = ""
+  for leg in legs {
+    for dot in 1..=dots_per_leg {
+      path += "M{point_on(leg, F64(dot) / F64(dots_per_leg)).pair()} h0 "
+    }
+  }
+
+  path
+}
