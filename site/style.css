@@ -25,6 +25,8 @@ body {
   color: var(--chalk);
 }
 
+h1, h2, p { margin: 0 }
+
 button {
   border: 2px solid var(--outline);
   border-radius: var(--hand-drawn);

@@ -14,7 +14,7 @@ view Page() {
     <div class="about"><CrossingHeading/></div>
     <div class="board">
       <Tilts/>
-      <Scene log={game.log} playhead={game.playhead}/>
+      <Scene key={game.index}/>
       <Status/>
     </div>
     <div class="hands"><Controls/></div>

@@ -6,6 +6,9 @@ import ./rules/voyage { crossings }
 
 const turn_ms = 620.0
 
+// That's as long as a shot and its return take.
+pub const tilts_shown = 10
+
 pub table Tool | label: Str {
   step         | "Step"
   swing        | "Swing"
@@ -24,6 +27,11 @@ pub var index = 0
 pub var log = Logbook(crossings[@index].start())
 pub var refusal: Refusal? = none
 var chosen_tool = Tool.step
+pub var aim = Heading.e
+var pointed_move: Move? = none
+
+// How many of the coming tilts the ghosts on deck look through.
+pub var tilts_ahead: Size = 1
 
 // The turn that the picture has reached. It follows the logbook, and never holds up a move.
 pub var playhead = 0.0
@@ -31,6 +39,20 @@ pub var playhead = 0.0
 pub live crossing = crossings[@index]
 pub live rally = @log.now()
 pub live tool = if @rally.stage() == :on_the_bat { Tool.swing } else { @chosen_tool }
+pub live is_still = @playhead == F64(@log.turn)
+
+pub live considered = if @tool == :swing { Move.swing(@aim) } else { @pointed_move else Move.wait }
+pub live foreseen = @rally.foresee(@considered, @tilts_ahead)
+
+pub live open_moves = (Heading.all.map(way => @tool.move(way)) + [Move.wait]).filter(
+  move => @rally.refusal(move) is none
+)
+
+pub fn point_at(move: Move?) {
+  if move is some(:swing(way)) { @aim = way } else { @pointed_move = move }
+}
+
+pub fn look_ahead(tilts: Size) { @tilts_ahead = tilts }
 
 pub fn play(move: Move) {
   if not @log.play(move) {
@@ -61,11 +83,14 @@ pub fn objection_to(wanted: Tool) -> Refusal? {
 pub fn choose(wanted: Tool) {
   @refusal = objection_to(wanted)
   if @refusal is none { @chosen_tool = wanted }
+  @pointed_move = none
 }
 
 // Drops whatever was half done when the deck changed.
 fn settle() {
   @chosen_tool = :step
+  @pointed_move = none
+  @tilts_ahead = 1
   @refusal = none
 }
 

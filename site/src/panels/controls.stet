@@ -39,6 +39,9 @@ view PadButton(way: Heading?) {
     class.unused={@is_unused}
     class.refused={game.rally.refusal(@move) is not none}
     aria-label={words.for_move(@move)}
+    class.bright={@move is :swing(_) and @move == game.considered}
+    on.pointermove={game.point_at(@move)}
+    on.pointerleave={game.point_at(none)}
     on.click={game.play(@move)}
   >
     if way is none { "Wait" } else { <Arrow heading={way}/> }

@@ -29,7 +29,8 @@ li {
 }
 
 li :global(.arrow) { width: 36px; height: 36px; stroke-width: 4.5 }
-.next { color: var(--chalk); border-color: var(--outline) }
+.need { white-space: nowrap }
+.looked-at { color: var(--chalk); border-color: var(--outline) }
 .when { color: var(--faint) }
 
 @media (max-width: 620px) {

@@ -1,23 +1,38 @@
-// The coming tilts, which are always on show.
+// The coming tilts, which are always on show. Pointing at one shows the deck as it will be then.
 import ../game
+import ../rules/ball { Touch }
 import ./arrow { Arrow }
 
-// That's as long as a shot and its return take.
-const tilts_shown = 10
+live flight = game.rally.flight_with(game.considered)
 
 pub view Tilts() {
   <section class="tilts">
     <h2 id="tilts-title">"Coming tilts"</h2>
-    <ol aria-labelledby="tilts-title">
-      for later, tilt in game.rally.coming_tilts(tilts_shown) key game.rally.turn + later {
-        <li class.next={later == 0} style.left="{later * 10}%">
+    // A finger leaves as soon as it's lifted, so what it chose stays until the next move.
+    <ol aria-labelledby="tilts-title" on.pointerleave={if not event.touch { game.look_ahead(1) }}>
+      for later, tilt in game.rally.coming_tilts(game.tilts_shown) key game.rally.turn + later {
+        <li
+          class.looked-at={later + 1 == game.tilts_ahead}
+          style.left="{later * 10}%"
+          on.pointerenter={game.look_ahead(later + 1)}
+        >
           <span class="when">
             if later == 0 { "next" } else { "{later + 1}" }
           </span>
           <Arrow heading={tilt.downhill}/>
           <span class="tilt">{tilt.name}</span>
+          <span class="need"><Need touch={@flight?.needs(later + 1) else :nothing}/></span>
         </li>
       }
     </ol>
   </section>
+}
+
+view Need(touch: Touch) {
+  match touch {
+    :table => <b class="of-table">"bounce"</b>
+    :sleepers_bat => <b class="of-sleeper">"his bat"</b>
+    :players_bat => <b class="of-player">"yours"</b>
+    else => {}
+  }
 }

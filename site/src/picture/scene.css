@@ -4,11 +4,15 @@
   width: min(100%, max(560px, (100dvh - 275px) * 1150 / 750));
   aspect-ratio: 1150 / 750;
   margin-inline: auto;
+  overflow: clip;
+  overflow-clip-margin: 10px;
   perspective: 130vw;
   animation: appear 0.7s;
 }
 
-svg { position: absolute; inset: 0; width: 100%; height: 100% }
+svg { position: absolute; inset: 0; width: 100%; height: 100%; overflow: visible; pointer-events: none }
+.looking-ahead { --ghost-opacity: 0.9 }
+.looking-ahead .leaving { opacity: 0.3 }
 .sea { animation: drift 5s ease-in-out infinite alternate }
 .of-wedge { animation: appear 0.25s }
 

@@ -1,54 +1,93 @@
 // The whole picture. It's in layers, so the ship can lean while the sea and the ball don't.
-import ../rules/logbook { Logbook }
+import ../game
 import ../words
-import ./arc { Ball, Marks, StruckBall }
+import ./arc { Arc, Ball, Marks, StruckBall }
 import ./chalk { center }
 import ./figures { Figure, Player, Wedge }
-import ./frame { Frame, frame_at }
+import ./frame { frame_at }
+import ./guides { Ghosts, Target }
 import ./ship { Sea, Ship }
-import ./shot { bat_height, bat_reach, shot_at }
+import ./shot { Shot, bat_height, bat_reach, shot_at }
 import ./smears { Smears }
 
-pub view Scene(log: Logbook, playhead: F64) {
-  live bare_deck = log.pages[0].deck
-  live view_box = "-110 {@bare_deck.ground.size * 50 - 385} 1150 750"
-  live frame = frame_at(log, playhead)
-  live lean = @frame.lean()
-  live struck = shot_at(log, playhead)
+live first_deck = game.crossing.start().deck
+live view_box = "-110 {@first_deck.ground.size * 50 - 385} 1150 750"
+live instant = frame_at(game.log, game.playhead)
+live lean = @instant.lean()
+live struck = shot_at(game.log, game.playhead)
 
-  <div class="scene" role="img" aria-label={words.for_deck(log.now().deck)}>
-    <svg class="chalk sea" viewBox={@view_box}><Sea deck={@bare_deck}/></svg>
+live aimed = if game.tool == :swing and game.is_still {
+  game.rally.flight_with(game.considered)
+} else {
+  none
+}
+
+live shows_ghosts = game.is_still and (game.tilts_ahead > 1 or not game.rally.is_over())
+
+pub view Scene() {
+  <div
+    class="scene"
+    class.looking-ahead={game.tilts_ahead > 1}
+    role="img"
+    aria-label={words.for_deck(game.rally.deck)}
+  >
+    <svg class="chalk sea" viewBox={@view_box}><Sea deck={@first_deck}/></svg>
     <svg
-      class="chalk ship"
+      class="chalk"
       viewBox={@view_box}
       style.transform="rotateX({@lean.y * -9.0}deg) rotateY({@lean.x * 6.0}deg)"
     >
-      <Smears log={log} playhead={playhead}/>
-      <Ship deck={@bare_deck} lean={@lean}/>
-      <Company frame={@frame}/>
-      if @struck is some(struck) and not struck.is_lost { <Marks flight={struck.flight}/> }
+      <OnDeck/>
     </svg>
-    <svg class="air" viewBox={@view_box}>
-      if @struck is some(struck) {
-        <StruckBall shot={struck}/>
-      } else {
-        <Ball at={@frame.player().moved(F64(@frame.facing()) * bat_reach, -bat_height)}/>
-      }
-    </svg>
+    <svg viewBox={@view_box}><InTheAir/></svg>
   </div>
 }
 
+view OnDeck() {
+  <Smears log={game.log} playhead={game.playhead}/>
+  <Ship deck={@first_deck} lean={@lean}/>
+  <Company/>
+  if @shows_ghosts {
+    <Ghosts deck={game.rally.deck} foreseen={game.foreseen} facing={-@instant.facing()}/>
+  }
+  if @struck is some(struck) and not struck.is_lost { <Marks flight={struck.flight}/> }
+  for move in game.open_moves key words.for_move(move) {
+    <Target
+      move={move}
+      player={game.rally.deck.player}
+      on.point={game.point_at(value)}
+      on.pick={game.play(move)}
+    />
+  }
+  if @aimed is some(flight) { <Marks flight={flight}/> }
+}
+
 // Everything on deck that can be moved.
-view Company(frame: Frame) {
-  for wedge in frame.after.deck.wedges key (wedge.x, wedge.y) {
+view Company() {
+  live deck = @instant.after.deck
+
+  for wedge in @deck.wedges key (wedge.x, wedge.y) {
     <g class="piece of-wedge" transform={center(wedge).translation()}><Wedge/></g>
   }
-  for i, piece in frame.after.deck.pieces key i {
-    <g class="piece of-{piece.kind.name}" transform={frame.piece(i).translation()}>
-      <Figure kind={piece.kind} shape={piece.shape} facing={-frame.facing()}/>
+  for i, piece in @deck.pieces key i {
+    <g
+      class="piece of-{piece.kind.name}"
+      class.leaving={piece != game.foreseen.pieces.get(i)}
+      transform={@instant.piece(i).translation()}
+    >
+      <Figure kind={piece.kind} shape={piece.shape} facing={-@instant.facing()}/>
     </g>
   }
-  <g class="piece of-player" transform={frame.player().translation()}>
-    <Player facing={frame.facing()}/>
+  <g class="piece of-player" transform={@instant.player().translation()}>
+    <Player facing={@instant.facing()}/>
   </g>
+}
+
+view InTheAir() {
+  if @aimed is some(flight) { <Arc shot={Shot { flight }}/> }
+  if @struck is some(struck) {
+    <StruckBall shot={struck}/>
+  } else {
+    <Ball at={@instant.player().moved(F64(@instant.facing()) * bat_reach, -bat_height)}/>
+  }
 }

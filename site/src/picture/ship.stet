@@ -6,13 +6,13 @@ import ./hull
 
 fn waves(deck: Deck, parity: Int) -> Text {
   var path = ""
-  for y in -2..=7 {
-    for x in -2..=10 {
+  for y in -1..=deck.ground.size {
+    for x in -1..=9 {
       // The bow and the stern stick out beyond the deck's own squares.
-      nearest = Square { x: if -1 <= x <= 9 { x.clamp(0, 7) } else { x }, y }
+      nearest = Square { x: x.clamp(0, deck.ground[0].size - 1), y }
       if deck.ground_at(nearest) != :sea or (x + y * 2).floor_mod(3) != parity { continue }
       seed = F64(x * 17 + y * 5)
-      start = center(Square { x, y }).moved(wobble(seed) * 14.0 - 30.0, wobble(seed + 0.5) * 22.0)
+      start = center(Square { x, y }).moved(wobble(seed) * 14.0 - 30.0, wobble(seed + 0.5) * 16.0)
       path += "M{start.pair()} q11 3 18 -9 q9 14 24 0 q6 11 18 9 "
     }
   }

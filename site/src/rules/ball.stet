@@ -20,6 +20,18 @@ pub fn Flight.onward(self) -> Flight {
   Flight { ..self, at: @at.toward(@heading), flown: @flown + 1 }
 }
 
+// What the ball has to touch after so many more turns, if it's to come back to the player.
+pub fn Flight.needs(self, turns: Int) -> Touch {
+  since_swing = @flown + turns + (if @striker == :sleeper { turns_to_bat } else { 0 })
+  if since_swing == turns_to_bat { return :sleepers_bat }
+  if since_swing == 2 * turns_to_bat { return :players_bat }
+  if since_swing == turns_to_bounce or since_swing == turns_to_bat + turns_to_bounce {
+    return :table
+  }
+
+  :nothing
+}
+
 pub fn Flight.touch(self, deck: Deck) -> Touch {
   if @flown == turns_to_bounce {
     return if deck.has_at(:table, @at) { :table } else { :fault }

@@ -79,6 +79,17 @@ pub fn Rally.after(self, move: Move) -> Rally? {
   next
 }
 
+// Where things will stand after a move and some tilts, if the player keeps still from then on.
+pub fn Rally.foresee(self, move: Move, tilts: Size) -> Deck {
+  var rally = copy self
+  if @refusal(move) is none { rally.change_deck(move) }
+  for tilt in @coming_tilts(tilts) {
+    if tilt.downhill is some(downhill) { rally.deck = rally.deck.tilted(downhill) }
+  }
+
+  rally.deck
+}
+
 fn Rally.change_deck(edit self, move: Move) {
   match move {
     :wait | :swing(_) => {}

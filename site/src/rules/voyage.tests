@@ -57,3 +57,12 @@ test "every deck is eight squares long, and has one table and one sleeper" {
 
 // Progress is saved under a crossing's name.
 expect Set.of(crossings.map(crossing => crossing.name)).size == crossings.size
+
+test "what's foreseen is what happens" (crossing: u8, moves: List<Move>, last: Move, waits: u8) {
+  var rally = crossings[Int(crossing) % crossings.size].start()
+  for move in moves { rally = rally.after(move) else rally }
+  stillness = List.filled(waits % 10, Move.wait)
+  if rally.after_all([last] + stillness) is some(end) {
+    expect rally.foresee(last, stillness.size + 1) == end.deck
+  }
+}

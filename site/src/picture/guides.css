@@ -1,0 +1,7 @@
+.foreseen { animation: appear 0.35s }
+.foreseen rect { stroke-width: 2.5; stroke-dasharray: 9 12; opacity: 0.55 }
+.likeness { opacity: var(--ghost-opacity, 0.14) }
+
+.target { color: var(--yellow); opacity: 0.5; cursor: pointer }
+.target:hover { opacity: 1 }
+.target rect { stroke: none; pointer-events: all }

@@ -1,0 +1,66 @@
+// Faint marks that help with the next move: where things will roll to, and where to click.
+import ../rules/ball { turns_to_bat, turns_to_bounce }
+import ../rules/deck { Deck }
+import ../rules/grid { Square }
+import ../rules/rally { Move }
+import ../words
+import ./chalk { center, corner, square_size }
+import ./figures { Figure, Wedge }
+
+pub view Ghosts(deck: Deck, foreseen: Deck, facing: Int) {
+  for i, piece in foreseen.pieces key i {
+    if piece == deck.pieces.get(i) { continue }
+    <g class="foreseen of-{piece.kind.name}" transform={center(piece.at).translation()}>
+      <rect
+        x="-46"
+        y="-46"
+        width={piece.shape.width * 100 - 8}
+        height={piece.shape.height * 100 - 8}
+        rx="14"
+      />
+      <g class="likeness"><Figure kind={piece.kind} shape={piece.shape} facing={facing}/></g>
+    </g>
+  }
+}
+
+// The squares on which a click makes this move. For a swing, that's anywhere along its course.
+fn squares_for(move: Move, player: Square) -> List<Square> {
+  match move {
+    :wait => [player]
+    :step(way) | :wedge(way) => [player.toward(way)]
+    :swing(way) => List.filled_by(turns_to_bat, i => player.toward(way, squares: i + 1))
+  }
+}
+
+pub view Target(move: Move, player: Square, on.point: Move?, on.pick) {
+  <g
+    class="target"
+    role="presentation"
+    data-move={words.for_move(move)}
+    on.pointermove={on.point(move)}
+    on.pointerleave={on.point(none)}
+    on.click={on.pick()}
+  >
+    for i, square in squares_for(move, player) key i {
+      <rect transform={corner(square).translation()} width={square_size} height={square_size}/>
+    }
+    <Sign move={move} player={player}/>
+  </g>
+}
+
+view Sign(move: Move, player: Square) {
+  match move {
+    :wait => {}
+    :step(way) => <path
+      d="M-11 24 L0 12 L11 24"
+      transform="{center(player.toward(way)).translation()} rotate({Int(way) * 45})"
+    />
+    :wedge(way) => <g class="of-wedge" transform={center(player.toward(way)).translation()}>
+      <Wedge/>
+    </g>
+    :swing(way) => <path
+      d="M-11 -11 L11 11 M11 -11 L-11 11"
+      transform={center(player.toward(way, squares: turns_to_bounce)).translation()}
+    />
+  }
+}

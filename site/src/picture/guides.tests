@@ -1,0 +1,54 @@
+import test_tabs { css, open_tab }
+import ../helpers { is_at, play, score }
+
+with test_tabs
+
+test "ghosts show where the next tilt will leave things" {
+  tab = open_tab("/")
+  expect tab.count(css(".foreseen")) == 0
+  play(tab, ".")
+  expect is_at(tab, ".foreseen.of-table", 3, 2) and is_at(tab, ".foreseen.of-sleeper", 6, 0)
+}
+
+test "ghosts allow for the step that's being pointed at" {
+  tab = open_tab("/")
+  play(tab, "e")
+  tab.hover("Step right")
+  expect is_at(tab, ".foreseen.of-table", 3, 3)
+  tab.hover("Undo")
+  expect is_at(tab, ".foreseen.of-table", 3, 2)
+}
+
+test "pointing at a later tilt shows the deck as it will be then" {
+  tab = open_tab("/")
+  play(tab, ". .")
+  tab.hover(css(".tilts li:nth-child(2)"))
+  expect tab.count(css(".foreseen")) == 0
+  tab.hover(css(".tilts li:nth-child(3)"))
+  expect is_at(tab, ".foreseen.of-table", 3, 4) and is_at(tab, ".foreseen.of-sleeper", 6, 2)
+  tab.hover("Undo")
+  expect tab.count(css(".foreseen")) == 0
+}
+
+test "aiming marks the deck and the tilts, without taking a turn" {
+  tab = open_tab("/")
+  tab.click("Swing")
+  tab.hover("Swing down and right")
+  expect is_at(tab, ".cross", 4, 5) and is_at(tab, ".ring", 6, 7) and score(tab)[2] == "0"
+  expect tab.texts(css(".need")).join(",") == ",,bounce,,his bat,,,bounce,,yours"
+  tab.click("Step")
+  expect tab.count(css(".cross")) == 0 and tab.count(css(".need b")) == 0
+  play(tab, "!e . . . . .")
+  expect tab.texts(css(".need")).join(",") == ",bounce,,yours,,,,,,"
+}
+
+test "the deck itself can be clicked to step, to wait and to swing" {
+  tab = open_tab("/")
+  tab.click(css("[data-move='Step up']"))
+  tab.click(css("[data-move='Wait']"))
+  tab.click("Swing")
+  tab.click(css("[data-move='Swing right']"))
+  play(tab, "")
+  expect is_at(tab, ".piece.of-player", 1, 1) and is_at(tab, ".cross", 4, 1)
+  expect score(tab)[2] == "3"
+}
