@@ -1,5 +1,6 @@
 // The slate, and where everything goes on it.
 import ./game
+import ./keys
 import ./panels/controls { Controls }
 import ./panels/heading { CrossingHeading }
 import ./panels/status { Status }
@@ -7,7 +8,7 @@ import ./panels/tilts { Tilts }
 import ./picture/scene { Scene }
 
 view Page() {
-  <main class="dark slate">
+  <main class="dark slate" on.keydown={keys.press(event)}>
     <header>
       <h1>"Rally with a Sleeping Passenger"</h1>
     </header>

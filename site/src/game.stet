@@ -84,6 +84,7 @@ pub fn choose(wanted: Tool) {
   @refusal = objection_to(wanted)
   if @refusal is none { @chosen_tool = wanted }
   @pointed_move = none
+  @tilts_ahead = 1
 }
 
 // Drops whatever was half done when the deck changed.

@@ -38,3 +38,12 @@ pub fn Heading.reversed(self) -> Heading {
 
   @turned(4)
 }
+
+// One notch nearer to `goal`, or all the way round if that's straight behind.
+pub fn Heading.nudged(self, goal: Heading) -> Heading {
+  match (Int(goal) - Int(self)).floor_mod(8) {
+    1..=3 => @turned(1)
+    5..=7 => @turned(-1)
+    else => goal
+  }
+}

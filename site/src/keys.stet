@@ -1,0 +1,47 @@
+// The keyboard.
+import widgets/shortcuts { Command }
+import ./game { Tool }
+import ./rules/grid { Heading }
+
+pub type Order = arrow(Heading) | go_on | take_up(Tool) | look_further | undo | redo | start_over
+
+pub const commands: List<Command<Order>> = [
+  Command { id: :arrow(:n), label: "Step, aim or wedge", keys: "up" },
+  Command { id: :go_on, label: "Wait, or hit what you've aimed", keys: "space" },
+  Command { id: :take_up(:swing), label: "Swing", keys: "s" },
+  Command { id: :take_up(:wedge), label: "Wedge", keys: "w" },
+  Command { id: :take_up(:step), label: "Back to stepping", keys: "escape" },
+  Command { id: :look_further, label: "Look one more tilt ahead", keys: "l" },
+  Command { id: :undo, label: "Undo", keys: "z" },
+  Command { id: :redo, label: "Redo", keys: "y" },
+  Command { id: :start_over, label: "Start over", keys: "r" },
+]
+
+// These go without saying, so the help leaves them out.
+const unlisted: List<Command<Order>> = [
+  Command { id: :arrow(:e), label: "Right", keys: "right" },
+  Command { id: :arrow(:s), label: "Down", keys: "down" },
+  Command { id: :arrow(:w), label: "Left", keys: "left" },
+  Command { id: :undo, label: "Undo", keys: "mod+z" },
+  Command { id: :undo, label: "Undo", keys: "backspace" },
+  Command { id: :redo, label: "Redo", keys: "mod+shift+z" },
+]
+
+var listener = shortcuts.Listener()
+
+pub fn press(event: KeyEvent) {
+  order = @listener.press(event, commands + unlisted) else return
+
+  // A key that's held down goes at the ship's pace.
+  if event.repeat and not game.is_still { return }
+  match order {
+    :arrow(way) if game.tool == :swing => game.point_at(:swing(game.aim.nudged(way)))
+    :arrow(way) => game.play(game.tool.move(way))
+    :go_on => game.play(if game.tool == :swing { :swing(game.aim) } else { :wait })
+    :take_up(tool) => game.choose(tool)
+    :look_further => game.look_ahead(game.tilts_ahead % game.tilts_shown + 1)
+    :undo => game.undo()
+    :redo => game.redo()
+    :start_over => game.turn_to(0)
+  }
+}

@@ -1,0 +1,47 @@
+import test_tabs { BrowserTab, css, open_tab, wait }
+import ./helpers { is_at, score, status }
+
+with test_tabs
+
+fn press_all(tab: BrowserTab, keys: Str) {
+  for key in keys.words() { tab.press(key) }
+  wait(3s)
+}
+
+test "a rally can be played, undone and redone from the keyboard" {
+  tab = open_tab("/")
+  press_all(tab, "s " + "space ".repeat(12))
+  expect score(tab) == ["1 of 1", "0", "10"]
+  press_all(tab, "z backspace ctrl+z y")
+  expect score(tab) == ["0 of 1", "0", "8"]
+  press_all(tab, "r up left down down right right")
+  expect is_at(tab, ".piece.of-player", 2, 3) and score(tab)[2] == "6"
+}
+
+test "the arrows bring the aim round a notch at a time, and Escape lowers the bat" {
+  tab = open_tab("/")
+  press_all(tab, "s down")
+  expect is_at(tab, ".cross", 4, 5)
+  press_all(tab, "down down")
+  expect is_at(tab, ".cross", 1, 5)
+  press_all(tab, "up left")
+  expect is_at(tab, ".cross", -2, -1) and score(tab)[2] == "0"
+  press_all(tab, "escape space")
+  expect tab.count(css(".cross")) == 0 and score(tab)[2] == "1"
+}
+
+test "L looks further ahead, until the next move" {
+  tab = open_tab("/")
+  press_all(tab, "l")
+  expect is_at(tab, ".foreseen.of-table", 3, 2) and tab.texts(css(".looked-at .when")) == ["2"]
+  press_all(tab, "space")
+  expect tab.texts(css(".looked-at .when")) == ["next"]
+}
+
+test "Space waits, even while a button that was clicked still has the focus" {
+  tab = open_tab("/")
+  tab.click("Step up")
+  press_all(tab, "space w")
+  expect is_at(tab, ".piece.of-player", 1, 1) and score(tab)[2] == "2"
+  expect status(tab) == "You have no wedge in your pocket."
+}
