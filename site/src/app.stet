@@ -5,12 +5,13 @@ import ./panels/controls { Controls }
 import ./panels/heading { CrossingHeading }
 import ./panels/status { Status }
 import ./panels/tilts { Tilts }
+import ./picture/lettering { Lettering }
 import ./picture/scene { Scene }
 
 view Page() {
   <main class="dark slate" on.keydown={keys.press(event)}>
     <header>
-      <h1>"Rally with a Sleeping Passenger"</h1>
+      <h1><Lettering text="Rally with a Sleeping Passenger"/></h1>
     </header>
     <div class="about"><CrossingHeading/></div>
     <div class="board">

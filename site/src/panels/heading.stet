@@ -1,11 +1,12 @@
 // The crossing's name, its story and the score.
 import ../game
+import ../picture/lettering { Lettering }
 import ../rules/voyage { crossings }
 
 pub view CrossingHeading() {
   <section class="crossing">
     <p class="number-of">"Crossing {game.index + 1} of {crossings.size}"</p>
-    <h2>{game.crossing.name}</h2>
+    <h2><Lettering text={game.crossing.name}/></h2>
     <p class="story">{game.crossing.story}</p>
     <dl>
       <div class="of-sleeper">
