@@ -47,6 +47,18 @@ button[aria-pressed="true"], button.bright {
   color: var(--yellow);
 }
 
+dialog.broad {
+  width: min(900px, 100vw - 20px);
+  max-width: none;
+  border: 7px solid #86623b;
+  border-radius: 4px;
+  background: var(--slate) url(/dust.svg);
+  color: var(--chalk);
+}
+
+dialog header { display: flex; gap: 16px; align-items: center; justify-content: space-between }
+dialog h2 { min-width: 0; color: var(--yellow); font-size: 1.7rem }
+
 @keyframes appear { from { opacity: 0 } }
 
 /* Whatever has this class is drawn in chalk, in its current color. */

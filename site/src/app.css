@@ -18,6 +18,7 @@
 
 header { grid-area: header; display: flex; gap: 8px 16px; align-items: center; justify-content: space-between }
 h1 { min-width: 0; font-size: 1.7rem }
+nav { display: flex; flex: none; gap: 6px }
 .about { grid-area: about }
 .board { grid-area: board; display: grid; grid-template-columns: minmax(0, 1fr); align-content: start }
 .hands { grid-area: hands; display: grid; gap: 14px; align-content: start }
@@ -30,5 +31,7 @@ h1 { min-width: 0; font-size: 1.7rem }
     border-width: 5px;
   }
 
+  header { flex-wrap: wrap }
+  nav button { min-height: 32px; padding: 2px 10px; font-size: 0.85rem }
   .hands { width: min(100%, 360px); margin-inline: auto }
 }

@@ -1,4 +1,5 @@
 // The crossing that's being played, and the move that the player is making up their mind about.
+import ./progress
 import ./rules/grid { Heading }
 import ./rules/logbook { Logbook }
 import ./rules/rally { Move, Refusal }
@@ -23,7 +24,7 @@ pub fn Tool.move(self, way: Heading) -> Move {
   }
 }
 
-pub var index = 0
+pub var index = progress.last_index()
 pub var log = Logbook(crossings[@index].start())
 pub var refusal: Refusal? = none
 var chosen_tool = Tool.step
@@ -60,9 +61,21 @@ pub fn play(move: Move) {
     return
   }
 
+  if move is :swing(way) { @aim = way }
+
   // The picture may still have been rewinding through turns that this move has replaced.
   @playhead = min(@playhead, F64(@log.turn - 1))
   settle()
+  if @rally.stage() == :complete { progress.record_rally(@crossing.name, @rally.turn) }
+}
+
+pub fn sail_to(destination: Int) {
+  @index = destination
+  @log = Logbook(@crossing.start())
+  @playhead = 0.0
+  @aim = :e
+  settle()
+  progress.record_visit(@crossing.name)
 }
 
 pub fn turn_to(turn: Int) {

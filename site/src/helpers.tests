@@ -22,3 +22,9 @@ pub fn score(tab: BrowserTab) -> List<Text> { tab.texts(css(".crossing dd")) }
 pub fn is_at(tab: BrowserTab, selector: Str, x: Int, y: Int) -> Bool {
   tab.attribute(css(selector), "transform") == "translate({x * 100 + 50} {y * 100 + 50})"
 }
+
+// Crossings are numbered from 1, as they are on the chart.
+pub fn sail_to(tab: BrowserTab, number: Int) {
+  tab.click("Chart")
+  tab.click(css("dialog li:nth-child({number}) button"))
+}

@@ -28,8 +28,13 @@ pub fn for_rally(rally: Rally) -> Text {
     :lost(fall) => "{for_fall(fall, rally.deck)} Undo, and nobody need know."
     :held if rally.stage() == :complete => "Rally complete in {rally.turn} turns."
     :held if rally.stage() == :on_the_bat => "It's back on your bat. Swing again."
-    :held => "You have the ball. Take your time, and swing when you're ready."
+    :held =>
+      "Swing when you're ready. The ball will want the table 3 squares out, and Mr. Fenn at 5."
   }
+}
+
+pub fn for_par(turns: Int, fewest: Int) -> Text {
+  if turns <= fewest { "It can't be done in fewer." } else { "It can be done in {fewest}." }
 }
 
 fn for_flight(flight: Flight) -> Text {

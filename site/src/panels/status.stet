@@ -1,15 +1,29 @@
 // The line under the picture, which says how the rally stands.
 import ../game
+import ../rules/voyage { crossings }
 import ../words
 
-live status = if game.refusal is some(reason) {
-  Text(words.for_refusal(reason))
-} else {
-  words.for_rally(game.rally)
-}
-
-pub view Status() {
+pub view Status(on.open_chart) {
   <section class="report">
-    <p role="status">{@status}</p>
+    <p role="status">
+      if game.rally.stage() == :complete {
+        <span class="of-player">{words.for_rally(game.rally)}</span>
+        " {words.for_par(game.rally.turn, game.crossing.fewest_turns())}"
+      } else if game.refusal is some(reason) {
+        <span class="of-trolley">{words.for_refusal(reason)}</span>
+      } else {
+        {words.for_rally(game.rally)}
+      }
+    </p>
+    if game.rally.stage() == :complete {
+      if game.index + 1 < crossings.size {
+        <button class="bright" autofocus on.click={game.sail_to(game.index + 1)}>"Sail on"</button>
+      } else {
+        <p>"The anchor rattles down, and the voyage is over."</p>
+        <button class="bright" autofocus on.click={on.open_chart()}>
+          "Look back at the chart"
+        </button>
+      }
+    }
   </section>
 }

@@ -77,7 +77,7 @@ pub const crossings: List<Crossing> = [
   },
   Crossing {
     name: "Drowse Head",
-    story: "You have the wedge again, and the run of the bridge wings. The ball doesn't mind what is under it, so long as it isn't bouncing.",
+    story: "You have the wedge again, and the lifeboat has gone off on its drill. The ball doesn't mind what is under it, so long as it isn't bouncing.",
     plan: """
       .~~~~~..
       .~~~~~..

@@ -1,0 +1,91 @@
+import test_tabs { css, open_tab }
+import ./helpers { is_at, play, sail_to, score, status }
+
+with test_tabs
+
+const first_rally = "!e . . . . . . . . ."
+const one_roll = ". . . . . . "
+
+test "the whole voyage can be sailed" {
+  set_time_limit(120s)
+  tab = open_tab("/")
+  tab.set_frame_rate(4)
+  for index, stop in crossings {
+    if index > 0 { tab.click("Sail on") }
+    expect tab.is_visible("Crossing {index + 1} of 15")
+    play(tab, stop.solution)
+    expect status(tab).ends_with("It can't be done in fewer.")
+  }
+
+  tab.click("Look back at the chart")
+  expect tab.texts(css(".legend"))[0].starts_with("15 of 15 rallies complete.")
+}
+
+test "the chart keeps the best of several rallies, and stars only the shortest" {
+  tab = open_tab("/")
+  for (lead_in, best) in [(one_roll, "16 turns"), ("", "★ 10 turns"), (one_roll, "★ 10 turns")] {
+    play(tab, lead_in + first_rally)
+    if lead_in != "" {
+      expect status(tab) == "Rally complete in 16 turns. It can be done in 10."
+    }
+
+    tab.reload()
+    tab.click("Chart")
+    expect tab.texts(css(".best"))[..2] == [best, ""]
+    expect tab.texts(css(".legend"))[0].starts_with("1 of 15")
+    tab.click("Close")
+  }
+}
+
+test "a reload comes back to the same crossing, and saved nonsense to the first" {
+  tab = open_tab("/")
+  sail_to(tab, 7)
+  tab.reload()
+  expect tab.is_visible("Crossing 7 of 15")
+  tab.store(:local, "voyage", each("[[[", `{"crossing": "Atlantis"}`))
+  tab.reload()
+  expect tab.is_visible("Crossing 1 of 15")
+}
+
+test "two tabs both keep their rallies" {
+  (first, second) = (open_tab("/"), open_tab("/"))
+  sail_to(second, 2)
+  play(first, first_rally)
+  play(second, crossings[1].solution)
+  first.click("Chart")
+  expect first.texts(css(".best"))[..3] == ["★ 10 turns", "★ 16 turns", ""]
+}
+
+test "choosing the crossing that's under way keeps its turns, and another starts clean" {
+  tab = open_tab("/")
+  play(tab, "!e .")
+  sail_to(tab, 1)
+  expect score(tab)[2] == "2"
+  tab.click("Wait")
+  sail_to(tab, 15)
+  expect score(tab) == ["0 of 2", "1", "0"] and tab.is_disabled("Undo")
+  expect tab.count(css(".smear")) == 0 and is_at(tab, ".piece.of-piano", 1, 4)
+}
+
+test "a wedge leaves the pocket when it's set, and comes back when it's stepped on" {
+  tab = open_tab("/")
+  sail_to(tab, 3)
+  tab.press("w")
+  tab.press("right")
+  play(tab, "")
+  expect is_at(tab, ".piece.of-wedge", 6, 3) and score(tab)[1] == "0"
+  play(tab, "e")
+  expect tab.count(css(".piece.of-wedge")) == 0 and score(tab)[1] == "1"
+}
+
+test "a ball that comes back in a longer rally raises the bat, and Space sends it the same way" {
+  tab = open_tab("/")
+  sail_to(tab, 15)
+  play(tab, "w w n n !w s +w n . . . . . .")
+  expect status(tab) == "It's back on your bat. Swing again."
+  tab.click("Wait")
+  expect status(tab).ends_with("Swing!") and score(tab) == ["1 of 2", "0", "14"]
+  tab.press("space")
+  play(tab, "")
+  expect is_at(tab, ".cross", 2, 0)
+}
