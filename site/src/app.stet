@@ -4,28 +4,34 @@ import ./keys
 import ./panels/chart { Chart }
 import ./panels/controls { Controls }
 import ./panels/heading { CrossingHeading }
+import ./panels/help { Help }
 import ./panels/status { Status }
+import ./panels/steward { Steward }
 import ./panels/tilts { Tilts }
 import ./picture/lettering { Lettering }
 import ./picture/scene { Scene }
 
+type Sheet = chart | help
+
 view Page() {
-  var shows_chart = false
+  var sheet: Sheet? = none
 
   <main class="dark slate" on.keydown={keys.press(event)}>
     <header>
       <h1><Lettering text="Rally with a Sleeping Passenger"/></h1>
       <nav>
-        <button on.click={@shows_chart = true}>"Chart"</button>
+        <button on.click={@sheet = :help}>"How to play"</button>
+        <button on.click={@sheet = :chart}>"Chart"</button>
       </nav>
     </header>
     <div class="about"><CrossingHeading/></div>
     <div class="board">
       <Tilts/>
       <Scene key={game.index}/>
-      <Status on.open_chart={@shows_chart = true}/>
+      <Status on.open_chart={@sheet = :chart}/>
     </div>
-    <div class="hands"><Controls/></div>
-    if @shows_chart { <Chart on.close={@shows_chart = false}/> }
+    <div class="hands"><Controls/><Steward key={game.index}/></div>
+    if @sheet == :chart { <Chart on.close={@sheet = none}/> }
+    if @sheet == :help { <Help on.close={@sheet = none}/> }
   </main>
 }

@@ -88,7 +88,7 @@ pub const crossings: List<Crossing> = [
       """,
     roll: "^--v--",
     solution: "n +w n n e n n !sw . . . . . . . . .",
-    hint: "Serve on the slant, over the sea, from the tip of the wide wing. The table should shuffle by just one row.",
+    hint: "Serve on the slant, over the sea, from the top rail just forward of the gap. The table should shuffle by just one row.",
     dream: "…mind the gulls…",
     last_word: "…bit of a breeze on that one…",
   },

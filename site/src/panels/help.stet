@@ -1,0 +1,77 @@
+// The rules and the keys.
+import widgets/dialog { Dialog }
+import widgets/shortcuts
+import ../keys
+import ../picture/arc { Arc, Ball, Marks }
+import ../picture/chalk { center }
+import ../picture/figures { Figure, Player }
+import ../picture/lettering { Lettering }
+import ../picture/shot { Shot, point_on }
+import ../rules/ball { Flight, turns_to_bat }
+import ../rules/plan { read_deck }
+
+const calm_deck = read_deck("@.TT.Z")
+const serve = Flight { at: calm_deck.player, heading: :e, striker: :player }
+
+pub view Help(on.close) {
+  <Dialog class="broad" aria-label="How to play" on.close={on.close()}>
+    <header>
+      <h2><Lettering text="How to play"/></h2>
+      <button on.click={on.close()}>"Close"</button>
+    </header>
+    <Diagram/>
+    <div class="pages">
+      <Rules/>
+      <shortcuts.Sheet commands={keys.commands}/>
+    </div>
+  </Dialog>
+}
+
+view Rules() {
+  <div class="rules">
+    <p>
+      <b>"Each turn "</b>
+      "you step, swing, set a wedge or wait. Then the ship tilts, and everything on wheels rolls downhill until it meets something. That can be a wedge, or you."
+    </p>
+    <p>
+      <b>"The ball "</b>
+      "flies one square a turn, straight or on the slant. It needs the table under its third square, and a bat at its fifth. Mr. Fenn sends it back the way it came, to bounce again and land with you."
+    </p>
+    <p>
+      <b>"In between, "</b>
+      "it clears everything but the funnel, which stops it, and the piano. A slanting shot glances off the piano's long side, and a straight one comes straight back."
+    </p>
+    <p>
+      <b>"To plan, "</b>
+      "point at any coming tilt, and see where things will be if you stand still. Step onto a wedge to pick it up. Undo as often as you like."
+    </p>
+  </div>
+}
+
+view Diagram() {
+  <div
+    class="diagram"
+    role="img"
+    aria-label="A shot that bounces on its third square, and reaches Mr. Fenn on its fifth"
+  >
+    <svg class="chalk" viewBox="0 -45 600 185">
+      <g class="of-player" transform={center(calm_deck.player).translation()}>
+        <Player facing={1}/>
+      </g>
+      for i, piece in calm_deck.pieces key i {
+        <g class="of-{piece.kind.name}" transform={center(piece.at).translation()}>
+          <Figure kind={piece.kind} shape={piece.shape} facing={-1}/>
+        </g>
+      }
+      <Marks flight={serve}/>
+      for square in 1..=turns_to_bat {
+        <path class="fine" d="M{square * 100 + 6} 104 v6 h88 v-6" opacity="0.5"/>
+        <text x={square * 100 + 50} y="135">"{square}"</text>
+      }
+    </svg>
+    <svg viewBox="0 -45 600 185">
+      <Arc shot={Shot { flight: serve }}/>
+      <Ball at={point_on(serve, 1.0)}/>
+    </svg>
+  </div>
+}
