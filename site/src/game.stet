@@ -40,6 +40,7 @@ pub var playhead = 0.0
 pub live crossing = crossings[@index]
 pub live rally = @log.now()
 pub live tool = if @rally.stage() == :on_the_bat { Tool.swing } else { @chosen_tool }
+pub live turn_shown = @playhead.floor().to_int_clamped(0, @log.turn)
 pub live is_still = @playhead == F64(@log.turn)
 
 pub live considered = if @tool == :swing { Move.swing(@aim) } else { @pointed_move else Move.wait }

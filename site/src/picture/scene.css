@@ -16,6 +16,22 @@ svg { position: absolute; inset: 0; width: 100%; height: 100%; overflow: visible
 .sea { animation: drift 5s ease-in-out infinite alternate }
 .of-wedge { animation: appear 0.25s }
 
+.mumble {
+  position: absolute;
+  top: 1.5%;
+  padding-inline: 10px;
+  border-radius: 50%;
+  background: #232d31e0;
+  box-shadow: 0 0 14px 12px #232d31e0;
+  font-size: clamp(0.85rem, 2.2vw, 1.3rem);
+  font-style: italic;
+  line-height: 1.1;
+  white-space: nowrap;
+  pointer-events: none;
+  transition: left 0.8s, translate 0.8s;
+  animation: appear 1s;
+}
+
 @keyframes drift {
   from { translate: -0.7% 0 }
   to { translate: 0.7% 0.5% }

@@ -1,5 +1,6 @@
 // The whole picture. It's in layers, so the ship can lean while the sea and the ball don't.
 import ../game
+import ../mumbles { mumble }
 import ../words
 import ./arc { Arc, Ball, Marks, StruckBall }
 import ./chalk { center }
@@ -25,12 +26,14 @@ live aimed = if game.tool == :swing and game.is_still {
 live shows_ghosts = game.is_still and (game.tilts_ahead > 1 or not game.rally.is_over())
 
 pub view Scene() {
-  <div
-    class="scene"
-    class.looking-ahead={game.tilts_ahead > 1}
-    role="img"
-    aria-label={words.for_deck(game.rally.deck)}
-  >
+  <div class="scene" class.looking-ahead={game.tilts_ahead > 1}>
+    <Layers/>
+    <Mumble/>
+  </div>
+}
+
+view Layers() {
+  <div role="img" aria-label={words.for_deck(game.rally.deck)}>
     <svg class="chalk sea" viewBox={@view_box}><Sea deck={@first_deck}/></svg>
     <svg
       class="chalk"
@@ -90,4 +93,20 @@ view InTheAir() {
   } else {
     <Ball at={@instant.player().moved(F64(@instant.facing()) * bat_reach, -bat_height)}/>
   }
+}
+
+// The words drift along the top of the picture, to stay above the sleeper.
+view Mumble() {
+  live said = mumble(game.crossing, game.log, game.turn_shown)
+  live sleeper = @instant.after.deck.pieces.first_where(piece => piece.kind == :sleeper)
+  live percent = 10 + (@sleeper?.at.x else 0) * 10
+
+  <p
+    class="mumble of-sleeper"
+    key={@said}
+    style.left="{@percent}%"
+    style.translate="{-@percent}% 0"
+  >
+    {@said}
+  </p>
 }
