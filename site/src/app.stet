@@ -10,6 +10,7 @@ import ./panels/steward { Steward }
 import ./panels/tilts { Tilts }
 import ./picture/lettering { Lettering }
 import ./picture/scene { Scene }
+import ./progress
 
 type Sheet = chart | help
 
@@ -22,6 +23,9 @@ view Page() {
       <nav>
         <button on.click={@sheet = :help}>"How to play"</button>
         <button on.click={@sheet = :chart}>"Chart"</button>
+        <button on.click={progress.toggle_sound()}>
+          if progress.has_sound { "Mute" } else { "Unmute" }
+        </button>
       </nav>
     </header>
     <div class="about"><CrossingHeading/></div>

@@ -1,9 +1,11 @@
 // The crossing that's being played, and the move that the player is making up their mind about.
 import ./progress
 import ./rules/grid { Heading }
+import ./rules/incident { incident_in }
 import ./rules/logbook { Logbook }
 import ./rules/rally { Move, Refusal }
 import ./rules/voyage { crossings }
+import ./sound
 
 const turn_ms = 620.0
 
@@ -62,6 +64,7 @@ pub fn play(move: Move) {
     return
   }
 
+  sound.start_of_turn(move)
   if move is :swing(way) { @aim = way }
 
   // The picture may still have been rewinding through turns that this move has replaced.
@@ -126,5 +129,7 @@ fn advance_playhead(elapsed_ms: F64) {
   gap = (goal - @playhead).abs()
   is_instant = Window.matches_media("(prefers-reduced-motion: reduce)")
   stride = if is_instant { gap } else { max(1.0, gap * 4.0 - 3.0) * elapsed_ms / turn_ms }
+  shown_before = @turn_shown
   @playhead = goal.clamp(@playhead - 2.0 * stride, @playhead + stride)
+  if @turn_shown > shown_before { sound.end_of_turn(incident_in(@log, @turn_shown)) }
 }

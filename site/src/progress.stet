@@ -5,10 +5,13 @@ import ./rules/crossing { Crossing }
 import ./rules/voyage { crossings }
 
 // Crossings are saved by name, so that adding one doesn't shift the records of the others.
-data Saved { crossing: Text = "", best_turns: Map<Text, Int> = Map() }
+data Saved { crossing: Text = "", best_turns: Map<Text, Int> = Map(), has_sound: Bool = true }
 Saved is Json
 
 live saved = storage.slot("voyage", Saved {})
+pub live has_sound = @saved.value.has_sound
+
+pub fn toggle_sound() { @saved.change(it => it.has_sound = not it.has_sound) }
 
 pub fn last_index() -> Int {
   crossings.find_where(it => it.name == @saved.value.crossing) else 0

@@ -89,3 +89,11 @@ test "a ball that comes back in a longer rally raises the bat, and Space sends i
   play(tab, "")
   expect is_at(tab, ".cross", 2, 0)
 }
+
+test "muting is remembered" {
+  tab = open_tab("/")
+  tab.click("Mute")
+  tab.reload()
+  tab.click("Unmute")
+  expect tab.is_visible("Mute")
+}
