@@ -11,6 +11,9 @@ import ./panels/tilts { Tilts }
 import ./picture/lettering { Lettering }
 import ./picture/scene { Scene }
 import ./progress
+import ./speaker { Speaker, WebAudio }
+
+with Speaker = WebAudio {}
 
 type Sheet = chart | help
 

@@ -1,7 +1,7 @@
 import test_tabs { css, open_tab }
-import ./helpers { is_at, play, score, status }
+import ./helpers { Silence, is_at, play, score, status }
 
-with test_tabs
+with test_tabs, Speaker = Silence {}
 
 test "the first crossing is drawn as its plan has it" {
   tab = open_tab("/")

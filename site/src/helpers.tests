@@ -1,6 +1,13 @@
 import test_tabs { BrowserTab, css, wait }
 import ./rules/plan { read_moves }
+import ./speaker { Speaker, Tone }
 import ./words
+
+pub data Silence {}
+
+pub Silence is Speaker {
+  fn play(self, _tone: Tone) {}
+}
 
 // Plays moves with the buttons, and lets the picture catch up.
 pub fn play(tab: BrowserTab, moves: Str) {

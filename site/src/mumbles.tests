@@ -1,7 +1,8 @@
 import test_tabs { css, open_tab }
-import ./helpers { play }
+import ./helpers { Silence, play }
+import ./speaker { Speaker }
 
-with test_tabs
+with test_tabs, Speaker = Silence {}
 
 test "Mr. Fenn mumbles about what has just happened" {
   tab = open_tab("/")

@@ -1,7 +1,8 @@
 import test_tabs { css, open_tab }
-import ./helpers { is_at, play, sail_to, score, status }
+import ./helpers { Silence, is_at, play, sail_to, score, status }
+import ./speaker { Speaker }
 
-with test_tabs
+with test_tabs, Speaker = Silence {}
 
 const first_rally = "!e . . . . . . . . ."
 const one_roll = ". . . . . . "

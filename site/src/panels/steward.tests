@@ -1,7 +1,8 @@
 import test_tabs { css, open_tab }
-import ../helpers { play, sail_to, score }
+import ../helpers { Silence, play, sail_to, score }
+import ../speaker { Speaker }
 
-with test_tabs
+with test_tabs, Speaker = Silence {}
 
 test "the steward leads a player who has strayed to the end of the rally" {
   tab = open_tab("/")

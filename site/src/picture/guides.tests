@@ -1,7 +1,8 @@
 import test_tabs { css, open_tab }
-import ../helpers { is_at, play, score }
+import ../helpers { Silence, is_at, play, score }
+import ../speaker { Speaker }
 
-with test_tabs
+with test_tabs, Speaker = Silence {}
 
 test "ghosts show where the next tilt will leave things" {
   tab = open_tab("/")

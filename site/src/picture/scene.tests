@@ -1,7 +1,8 @@
 import test_tabs { css, open_tab, wait }
-import ../helpers { is_at, play }
+import ../helpers { Silence, is_at, play }
+import ../speaker { Speaker }
 
-with test_tabs
+with test_tabs, Speaker = Silence {}
 
 test "pieces slide to their squares, and leave smears that fade" {
   tab = open_tab("/")
