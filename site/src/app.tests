@@ -24,7 +24,9 @@ test "the first rally can be played with the buttons, and is reported as it goes
   expect score(tab) == ["0 of 1", "0", "8"]
   play(tab, ". .")
   expect status(tab).starts_with("Rally complete in 10 turns.")
-  expect score(tab) == ["1 of 1", "0", "10"]
+  expect score(tab) == ["1 of 1", "0", "10"] and tab.count(css(".bunting")) == 1
+  tab.click("Undo")
+  expect tab.count(css(".bunting")) == 0
 }
 
 test "ten tilts are shown, even once the ball is lost" {

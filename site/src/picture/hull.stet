@@ -55,6 +55,12 @@ fn runs(deck: Deck, x: Int) -> List<(Square, Int)> {
   found
 }
 
+// The middle line of the ship herself, who is broader than any boat alongside.
+pub fn keel_y(deck: Deck) -> F64 {
+  (top, rows) = runs(deck, 0).max_by(run => run.1) else panic("the ship has no stern")
+  corner(top).y + F64(rows) * square_size / 2.0
+}
+
 // A boat that's alongside gets a bow and a stern of its own.
 pub fn bows_and_sterns(deck: Deck) -> Text {
   var path = ""

@@ -10,6 +10,7 @@ import ./guides { Ghosts, Target }
 import ./ship { Sea, Ship }
 import ./shot { Shot, bat_height, bat_reach, shot_at }
 import ./smears { Smears }
+import ./trimmings { Bunting, Trimmings }
 
 live first_deck = game.crossing.start().deck
 live view_box = "-110 {@first_deck.ground.size * 50 - 385} 1150 750"
@@ -49,6 +50,8 @@ view Layers() {
 view OnDeck() {
   <Smears log={game.log} playhead={game.playhead}/>
   <Ship deck={@first_deck} lean={@lean}/>
+  <Trimmings deck={@first_deck}/>
+  if game.is_still and game.rally.stage() == :complete { <Bunting rows={@first_deck.ground.size}/> }
   <Company/>
   if @shows_ghosts {
     <Ghosts deck={game.rally.deck} foreseen={game.foreseen} facing={-@instant.facing()}/>
