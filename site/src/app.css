@@ -20,7 +20,7 @@ header { grid-area: header; display: flex; gap: 8px 16px; align-items: center; j
 h1 { min-width: 0; font-size: 1.7rem }
 nav { display: flex; flex: none; gap: 6px }
 .about { grid-area: about }
-.board { grid-area: board; display: grid; grid-template-columns: minmax(0, 1fr); align-content: start }
+.board { grid-area: board; container-type: inline-size }
 .hands { grid-area: hands; display: grid; gap: 14px; align-content: start }
 
 @media (max-width: 860px) {

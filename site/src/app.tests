@@ -65,3 +65,9 @@ test "a lost ball can be undone, and starting over can be redone" {
   play(tab, "e")
   expect is_at(tab, ".piece.of-player", 2, 3) and tab.is_disabled("Redo")
 }
+
+test "the slate fits a phone and a tablet" {
+  tab = open_tab("/")
+  tab.resize(each(340, 900), 800)
+  expect not tab.overflows_horizontally(css("html"))
+}

@@ -6,7 +6,7 @@ import ./rules/grid { Heading }
 pub type Order = arrow(Heading) | go_on | take_up(Tool) | look_further | undo | redo | start_over
 
 pub const commands: List<Command<Order>> = [
-  Command { id: :arrow(:n), label: "Step, aim or wedge", keys: "up" },
+  Command { id: :arrow(:n), label: "Step, aim or wedge, with any arrow", keys: "up" },
   Command { id: :go_on, label: "Wait, or hit what you've aimed", keys: "space" },
   Command { id: :take_up(:swing), label: "Swing", keys: "s" },
   Command { id: :take_up(:wedge), label: "Wedge", keys: "w" },

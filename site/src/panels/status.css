@@ -5,7 +5,8 @@
   align-content: start;
   align-items: center;
   justify-content: center;
-  min-height: 72px;
+  min-height: 52px;
+  padding-top: 6px;
   line-height: 1.3;
   text-align: center;
 }

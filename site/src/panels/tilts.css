@@ -33,7 +33,7 @@ li :global(.arrow) { width: 36px; height: 36px; stroke-width: 4.5 }
 .looked-at { color: var(--chalk); border-color: var(--outline) }
 .when { color: var(--faint) }
 
-@media (max-width: 620px) {
+@container (max-width: 660px) {
   .tilts { display: block }
   h2 { width: auto; margin: 0 0 2px; font-size: 0.85rem; text-align: left }
   ol { height: 64px }

@@ -44,7 +44,7 @@ pub view Marks(flight: Flight) {
   }
   <path
     class="ring of-{if flight.striker == :player { "sleeper" } else { "player" }}"
-    d="M8 -45 C-60 -52 -62 44 -2 45 C58 47 62 -38 -8 -39"
+    d="M10 -56 C-74 -62 -76 54 -2 55 C72 57 76 -48 -10 -50"
     transform={place_on_turn(flight, turns_to_bat)}
   />
 }

@@ -1,7 +1,7 @@
 /* The picture is as large as it can be without pushing the words under it off the screen. */
 .scene {
   position: relative;
-  width: min(100%, max(560px, (100dvh - 275px) * 1150 / 750));
+  width: min(100%, max(560px, (100dvh - 255px) * 1150 / 750));
   aspect-ratio: 1150 / 750;
   margin-inline: auto;
   overflow: clip;
@@ -30,6 +30,13 @@ svg { position: absolute; inset: 0; width: 100%; height: 100%; overflow: visible
   pointer-events: none;
   transition: left 0.8s, translate 0.8s;
   animation: appear 1s;
+}
+
+/* On a phone, the tips of the ship are cropped to leave more room for the deck. */
+@media (max-width: 620px) {
+  .scene { aspect-ratio: 1150 / 900 }
+  svg { left: -5%; width: 120%; max-width: none }
+  svg.chalk { stroke-width: 4.5 }
 }
 
 @keyframes drift {

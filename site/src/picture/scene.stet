@@ -94,7 +94,10 @@ view InTheAir() {
   if @struck is some(struck) {
     <StruckBall shot={struck}/>
   } else {
-    <Ball at={@instant.player().moved(F64(@instant.facing()) * bat_reach, -bat_height)}/>
+    // The ball sits just off the bat, so that both can be seen.
+    <Ball
+      at={@instant.player().moved(F64(@instant.facing()) * (bat_reach + 16.0), -bat_height - 12.0)}
+    />
   }
 }
 
