@@ -71,3 +71,27 @@ test "the slate fits a phone and a tablet" {
   tab.resize(each(340, 900), 800)
   expect not tab.overflows_horizontally(css("html"))
 }
+
+test "the picture is described in words" {
+  tab = open_tab("/")
+  expect tab.attribute(css(".scene [role=img]"), "aria-label")
+    == "You are at row 3 column 2. "
+      + "Mr. Fenn is at row 3 column 7. The table is at row 5 column 4 and row 5 column 5. "
+      + "At row 2 column 5: funnel. At row 4 column 7: bollard."
+}
+
+test "a swing that's only been chosen asks which way, and undo drops it" {
+  tab = open_tab("/")
+  play(tab, ".")
+  tab.click("Swing")
+  expect status(tab).starts_with("Choose which way to hit.")
+  tab.click("Undo")
+  expect status(tab).starts_with("Swing when you're ready.")
+}
+
+test "clicking about at random breaks nothing" {
+  set_time_limit(120s)
+  tab = open_tab("/")
+  tab.set_frame_rate(10)
+  tab.run_random_steps(150)
+}

@@ -81,5 +81,11 @@ pub fn for_deck(deck: Deck) -> Text {
   }
 
   for wedge in deck.wedges { text += " A wedge is at {for_square(wedge)}." }
+  for y, row in deck.ground {
+    for x, ground in row {
+      if ground != :planks { text += " At {for_square(Square { x, y })}: {ground.name}." }
+    }
+  }
+
   text
 }

@@ -11,6 +11,10 @@ pub view Status(on.open_chart) {
         " {words.for_par(game.rally.turn, game.crossing.fewest_turns())}"
       } else if game.refusal is some(reason) {
         <span class="of-trolley">{words.for_refusal(reason)}</span>
+      } else if game.tool == :wedge {
+        "Choose a square beside you for the wedge."
+      } else if game.tool == :swing and game.rally.stage() == :serving {
+        "Choose which way to hit. With the keys, the arrows aim and Space swings."
       } else {
         {words.for_rally(game.rally)}
       }
