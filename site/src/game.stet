@@ -44,6 +44,7 @@ pub live rally = @log.now()
 pub live tool = if @rally.stage() == :on_the_bat { Tool.swing } else { @chosen_tool }
 pub live turn_shown = @playhead.floor().to_int_clamped(0, @log.turn)
 pub live is_still = @playhead == F64(@log.turn)
+pub live is_celebrating = @is_still and @rally.stage() == :complete
 
 pub live considered = if @tool == :swing { Move.swing(@aim) } else { @pointed_move else Move.wait }
 pub live foreseen = @rally.foresee(@considered, @tilts_ahead)

@@ -30,6 +30,8 @@ const unlisted: List<Command<Order>> = [
 var listener = shortcuts.Listener()
 
 pub fn press(event: KeyEvent) {
+  // Once the bunting is up, a fresh press of Space is left to the button that sails on.
+  if event.key == " " and not event.repeat and game.is_celebrating { return }
   order = @listener.press(event, commands + unlisted) else return
 
   // A key that's held down goes at the ship's pace.

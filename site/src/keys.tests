@@ -46,3 +46,13 @@ test "Space waits, even while a button that was clicked still has the focus" {
   expect is_at(tab, ".piece.of-player", 1, 1) and score(tab)[2] == "2"
   expect status(tab) == "You have no wedge in your pocket."
 }
+
+test "Space sails on, but only once the finish has been seen" {
+  tab = open_tab("/")
+  press_all(tab, "s " + "space ".repeat(11))
+  expect tab.is_visible("Crossing 1 of 15")
+  press_all(tab, "space")
+  expect tab.is_visible("Crossing 2 of 15") and score(tab)[2] == "0"
+  press_all(tab, "up")
+  expect is_at(tab, ".piece.of-player", 3, 3)
+}

@@ -51,7 +51,7 @@ view OnDeck() {
   <Smears log={game.log} playhead={game.playhead}/>
   <Ship deck={@first_deck} lean={@lean}/>
   <Trimmings deck={@first_deck}/>
-  if game.is_still and game.rally.stage() == :complete { <Bunting rows={@first_deck.ground.size}/> }
+  if game.is_celebrating { <Bunting rows={@first_deck.ground.size}/> }
   <Company/>
   if @shows_ghosts {
     <Ghosts deck={game.rally.deck} foreseen={game.foreseen} facing={-@instant.facing()}/>
