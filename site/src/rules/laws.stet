@@ -3,9 +3,14 @@ import ./ball { Flight }
 import ./deck { is_downhill_of, is_shipshape }
 import ./rally { Move, Rally }
 
+spec fn is_struck(rally: Rally, move: Move, flight: Flight) -> Bool {
+  move == :swing(flight.heading) and flight.at == rally.deck.player
+}
+
 // Once struck, the ball keeps its course until it touches something.
 pub proof fn the_ball_keeps_its_course(rally: Rally, move: Move, next: Rally, flight: Flight) {
-  require rally.ball == :flying(flight) and rally.after(move) == next
+  require rally.ball == :flying(flight) or is_struck(rally, move, flight)
+  require rally.after(move) == next
 
   spec ahead = flight.at.toward(flight.heading)
   claim ahead.x == flight.at.x + flight.heading.dx and ahead.y == flight.at.y + flight.heading.dy
