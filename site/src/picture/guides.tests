@@ -53,3 +53,14 @@ test "the deck itself can be clicked to step, to wait and to swing" {
   expect is_at(tab, ".piece.of-player", 1, 1) and is_at(tab, ".cross", 4, 1)
   expect score(tab)[2] == "3"
 }
+
+test "each move is clicked on the squares that it's about" {
+  tab = open_tab("/")
+  expect tab.attribute(css("[data-move='Wait'] rect"), "transform") == "translate(100 200)"
+  expect tab.attribute(css("[data-move='Step down'] rect"), "transform") == "translate(100 300)"
+  tab.click("Swing")
+  expect tab.attribute(css("[data-move='Swing right'] rect:first-of-type"), "transform")
+    == "translate(200 200)"
+  expect tab.attribute(css("[data-move='Swing right'] rect:last-of-type"), "transform")
+    == "translate(600 200)"
+}

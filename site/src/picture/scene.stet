@@ -37,7 +37,7 @@ view Layers() {
   <div role="img" aria-label={words.for_deck(game.rally.deck)}>
     <svg class="chalk sea" viewBox={@view_box}><Sea deck={@first_deck}/></svg>
     <svg
-      class="chalk"
+      class="chalk ship"
       viewBox={@view_box}
       style.transform="rotateX({@lean.y * -9.0}deg) rotateY({@lean.x * 6.0}deg)"
     >

@@ -67,3 +67,12 @@ test "a lost ball is drawn where it fell" {
   play(tab, "!se . .")
   expect is_at(tab, ".fall", 4, 5) and tab.count(css(".ring")) == 0
 }
+
+test "the ship leans with the tilt that has just happened" {
+  tab = open_tab("/")
+  for (moves, plating) in [(".", "0 0"), (".", "0 9"), (". .", "0 0"), (".", "0 -9")] {
+    play(tab, moves)
+    expect tab.attribute(css(".ship > .plating:first-of-type"), "transform")
+      == "translate({plating})"
+  }
+}
