@@ -1,0 +1,109 @@
+import test_tabs { BrowserTab, css, open_tab, wait }
+import ../helpers { Silence, play, sail_to, status }
+import ../speaker { Speaker }
+
+with test_tabs, Speaker = Silence {}
+
+// A row and a column, counted from 1 at the top left.
+type Place = (Int, Int)
+
+data Drawn { arc: List<Place>, cross: Place? = none, ring: Place? = none }
+
+// The square under a point such as "250 172". The ball flies up to 78 above its square's middle.
+fn place_under(point: Str) -> Place {
+  numbers = point.words().list().filter_map(word => word.to_float()?.floor().to_int())
+  ((numbers[1] + 40).floor_div(100) + 1, numbers[0].floor_div(100) + 1)
+}
+
+fn place_of(tab: BrowserTab, selector: Str) -> Place? {
+  if tab.count(css(selector)) == 0 { return none }
+  transform = try tab.attribute(css(selector), "transform")
+  place_under(transform.replace("translate(", "").replace(")", ""))
+}
+
+fn drawn(tab: BrowserTab) -> Drawn {
+  path = tab.attribute(css(".dots.ahead"), "d") else panic("there's no arc")
+  points = path.split('M').list()
+  Drawn {
+    arc: List.filled_by(points.size / 6, leg => place_under(points[leg * 6 + 6])),
+    cross: place_of(tab, ".cross"),
+    ring: place_of(tab, ".ring"),
+  }
+}
+
+fn open_at(crossing: Int, moves: Str) -> BrowserTab {
+  tab = open_tab("/")
+  tab.set_frame_rate(10)
+  sail_to(tab, crossing)
+  play(tab, moves)
+  tab
+}
+
+fn aim(tab: BrowserTab, way: Str) {
+  tab.click("Swing")
+  tab.hover("Swing {way}")
+}
+
+test "the arc bends at a wedged piano, before the swing, during it and after it" {
+  tab = open_at(13, "n e n n w +w")
+  aim(tab, "up and left")
+  serve = Drawn { arc: [(1, 5), (2, 4), (3, 3), (4, 2), (5, 1)], cross: (3, 3), ring: (5, 1) }
+  expect drawn(tab) == serve
+  tab.click("Swing up and left")
+  wait(400ms)
+  expect drawn(tab) == serve
+  wait(1s)
+  expect drawn(tab) == Drawn { ..serve, arc: serve.arc[1..] }
+}
+
+test "the arc shows the winning serve in Lullaby Strait" {
+  tab = open_at(9, "+e s w s")
+  aim(tab, "down and right")
+  expect drawn(tab)
+    == Drawn { arc: [(5, 2), (4, 3), (3, 4), (2, 5), (1, 6)], cross: (3, 4), ring: (1, 6) }
+}
+
+test "the arc allows for a step that would hold the piano, until the step is undone" {
+  tab = open_at(9, "+e s w s !se . . . . . . .")
+  straight = Drawn { arc: [(5, 2), (6, 1)], ring: (6, 1) }
+  bent = Drawn { arc: [(5, 2), (4, 1)], ring: (4, 1) }
+  expect drawn(tab) == straight
+  tab.hover("Step right")
+  expect drawn(tab) == bent
+  always(
+    () => drawn(tab) == bent,
+    () => {
+      tab.click("Step right")
+      wait(400ms)
+    },
+  )
+  wait(1s)
+  tab.click("Undo")
+  wait(1s)
+  expect drawn(tab) == straight
+}
+
+test "the arc bends at a piano that has yet to roll into its way" {
+  tab = open_at(9, "")
+  aim(tab, "down and right")
+  expect drawn(tab)
+    == Drawn { arc: [(3, 3), (2, 4), (1, 5), (0, 6), (-1, 7)], cross: (1, 5), ring: (-1, 7) }
+}
+
+test "the arc ends at the funnel, and nothing is asked for beyond it" {
+  tab = open_at(1, "n e")
+  aim(tab, "right")
+  expect drawn(tab) == Drawn { arc: [(2, 4), (2, 5)] } and tab.count(css(".need b")) == 0
+  play(tab, "!e")
+  expect drawn(tab) == Drawn { arc: [(2, 5)] } and tab.count(css(".need b")) == 0
+  expect status(tab) == "The ball is heading for the funnel."
+  play(tab, ".")
+  expect status(tab).starts_with("Bong.") and place_of(tab, ".fall") == (2, 5)
+}
+
+test "a missing table doesn't cut the arc short" {
+  tab = open_at(1, "s")
+  aim(tab, "right")
+  expect drawn(tab)
+    == Drawn { arc: [(4, 3), (4, 4), (4, 5), (4, 6), (4, 7)], cross: (4, 5), ring: (4, 7) }
+}
