@@ -1,6 +1,10 @@
 import test_tabs { BrowserTab, css, open_tab, wait }
 import ../helpers { Silence, play, sail_to, status }
+import ../rules/grid { Heading, Square }
+import ../rules/rally { Move, Rally }
+import ../rules/voyage { crossings }
 import ../speaker { Speaker }
+import ../words
 
 with test_tabs, Speaker = Silence {}
 
@@ -106,4 +110,71 @@ test "a missing table doesn't cut the arc short" {
   aim(tab, "right")
   expect drawn(tab)
     == Drawn { arc: [(4, 3), (4, 4), (4, 5), (4, 6), (4, 7)], cross: (4, 5), ring: (4, 7) }
+}
+
+fn place(square: Square) -> Place { (square.y + 1, square.x + 1) }
+
+// Plays a move and then waits, and lists where the ball goes until it's lost or reaches a bat.
+fn really_flown(rally: Rally, move: Move) -> List<Place> {
+  next = rally.after(move) else panic("the move was refused")
+  match next.ball {
+    :flying(ball) if ball.flown > 0 => [place(ball.at)] + really_flown(next, :wait)
+    :flying(ball) | :lost(ball) => [place(ball.at)]
+    :held => [place(next.deck.player)]
+  }
+}
+
+fn expect_a_true_picture(tab: BrowserTab, rally: Rally, move: Move) {
+  (shown, flown) = (drawn(tab), really_flown(rally, move))
+  expect shown.arc[..min(flown.size, shown.arc.size)] == flown
+
+  // Only the funnel cuts an arc short, and the marks are on the squares that come before it.
+  behind = if rally.ball is :flying(ball) { ball.flown } else { 0 }
+  funnel =
+    shown.arc.find_where(at => rally.deck.ground_at(Square { x: at.1 - 1, y: at.0 - 1 }) == :funnel)
+  expect shown.arc.size == (funnel.map(at => at + 1) else (5 - behind))
+  clear = shown.arc[..(funnel else shown.arc.size)]
+  expect shown.cross == clear.get(2 - behind) and shown.ring == clear.get(4 - behind)
+  if rally.ball is :flying(_) and move is not :wedge(_) {
+    expect status(tab).contains("funnel") == (funnel is not none)
+  }
+}
+
+// The moves that have an arc to show.
+fn moves_with_a_shot(rally: Rally) -> List<Move> {
+  var moves: List<Move> = [:wait]
+  for way in Heading.all { moves.extend([:step(way), :wedge(way), :swing(way)]) }
+  moves.filter(move => rally.refusal(move) is none and rally.flight_with(move) is not none)
+}
+
+fn point_at(tab: BrowserTab, move: Move) {
+  tab.click(match move {
+    :swing(_) => "Swing"
+    :wedge(_) => "Wedge"
+    else => "Step"
+  })
+
+  tab.hover(words.for_move(move))
+}
+
+type Strays = List<Move> where it.size <= 4
+
+// It strays from a solution, since random play seldom keeps a ball up. These crossings have all the
+// pianos, and two have a funnel.
+test "whichever move is shown, the ball follows its arc" (turns: u8, strays: Strays) {
+  set_time_limit(120s)
+  number = each(1, 9, 13, 15)
+  (tab, route) = (open_at(number, ""), crossings[number - 1].route())
+  var rally = crossings[number - 1].start()
+  for move in route[..Int(turns) % route.size] + strays {
+    rally = rally.after(move) else continue
+    point_at(tab, move)
+    tab.click(words.for_move(move))
+  }
+
+  wait(3s)
+  for move in moves_with_a_shot(rally) {
+    point_at(tab, move)
+    expect_a_true_picture(tab, rally, move)
+  }
 }
