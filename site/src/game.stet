@@ -1,5 +1,6 @@
 // The crossing that's being played, and the move that the player is making up their mind about.
 import ./progress
+import ./rules/course { course_of }
 import ./rules/grid { Heading }
 import ./rules/incident { incident_in }
 import ./rules/logbook { Logbook }
@@ -48,6 +49,7 @@ pub live is_celebrating = @is_still and @rally.stage() == :complete
 
 pub live considered = if @tool == :swing { Move.swing(@aim) } else { @pointed_move else Move.wait }
 pub live foreseen = @rally.foresee(@considered, @tilts_ahead)
+pub live course_ahead = course_of(@rally, @considered)
 
 pub live open_moves = (Heading.all.map(way => @tool.move(way)) + [Move.wait]).filter(
   move => @rally.refusal(move) is none

@@ -1,5 +1,6 @@
 import test_tabs { BrowserTab, css, wait }
 import ./rules/plan { read_moves }
+import ./rules/rally { Move }
 import ./speaker { Speaker, Tone }
 import ./words
 
@@ -9,14 +10,15 @@ pub Silence is Speaker {
   fn play(self, _tone: Tone) {}
 }
 
+pub fn make(tab: BrowserTab, move: Move) {
+  if move is :swing(_) { tab.click("Swing") }
+  if move is :wedge(_) { tab.click("Wedge") }
+  tab.click(words.for_move(move))
+}
+
 // Plays moves with the buttons, and lets the picture catch up.
 pub fn play(tab: BrowserTab, moves: Str) {
-  for move in read_moves(moves) {
-    if move is :swing(_) { tab.click("Swing") }
-    if move is :wedge(_) { tab.click("Wedge") }
-    tab.click(words.for_move(move))
-  }
-
+  for move in read_moves(moves) { make(tab, move) }
   wait(3s)
 }
 

@@ -1,5 +1,6 @@
 // What the page says about the rally.
 import ./rules/ball { Flight, turns_to_bat, turns_to_bounce }
+import ./rules/course { course_of }
 import ./rules/deck { Deck, Kind }
 import ./rules/grid { Square }
 import ./rules/rally { Move, Rally, Refusal }
@@ -22,8 +23,10 @@ pub table for_refusal(refusal: Refusal) -> Str {
   :blocked    => "There's no room there."
 }
 
-pub fn for_rally(rally: Rally) -> Text {
+pub fn for_rally(rally: Rally, considered: Move = :wait) -> Text {
   match rally.ball {
+    :flying(_) if course_of(rally, considered)?.ends_at_funnel == true =>
+      "The ball is heading for the funnel."
     :flying(flight) => for_flight(flight)
     :lost(fall) => "{for_fall(fall, rally.deck)} Undo, and nobody need know."
     :held if rally.stage() == :complete => "Rally complete in {rally.turn} turns."

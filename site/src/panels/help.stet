@@ -6,12 +6,15 @@ import ../picture/arc { Arc, Ball, Marks }
 import ../picture/chalk { center }
 import ../picture/figures { Figure, Player }
 import ../picture/lettering { Lettering }
-import ../picture/shot { Shot, point_on }
-import ../rules/ball { Flight, turns_to_bat }
+import ../picture/shot { point_on }
+import ../rules/ball { turns_to_bat }
+import ../rules/course { Course, course_of }
 import ../rules/plan { read_deck }
+import ../rules/rally { Rally }
 
 const calm_deck = read_deck("@.TT.Z")
-const serve = Flight { at: calm_deck.player, heading: :e, striker: :player }
+const calm = Rally { roll: [:level], returns_needed: 1, deck: calm_deck }
+const serve: Course = course_of(calm, :swing(:e)) else panic("a swing has no course")
 
 pub view Help(on.close) {
   <Dialog class="broad" aria-label="How to play" on.close={on.close()}>
@@ -63,15 +66,15 @@ view Diagram() {
           <Figure kind={piece.kind} shape={piece.shape} facing={-1}/>
         </g>
       }
-      <Marks flight={serve}/>
+      <Marks ahead={serve}/>
       for square in 1..=turns_to_bat {
         <path class="fine" d="M{square * 100 + 6} 104 v6 h88 v-6" opacity="0.5"/>
         <text x={square * 100 + 50} y="135">"{square}"</text>
       }
     </svg>
     <svg viewBox="0 -45 600 185">
-      <Arc shot={Shot { flight: serve }}/>
-      <Ball at={point_on(serve, 1.0)}/>
+      <Arc ahead={serve}/>
+      <Ball at={point_on(serve.legs[0], 1.0)}/>
     </svg>
   </div>
 }

@@ -16,7 +16,7 @@ pub view Status(on.open_chart) {
       } else if game.tool == :swing and game.rally.stage() == :serving {
         "Choose which way to hit. With the keys, the arrows aim and Space swings."
       } else {
-        {words.for_rally(game.rally)}
+        {words.for_rally(game.rally, considered: game.considered)}
       }
     </p>
     if game.rally.stage() == :complete {

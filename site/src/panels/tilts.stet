@@ -3,8 +3,6 @@ import ../game
 import ../rules/ball { Touch }
 import ./arrow { Arrow }
 
-live flight = game.rally.flight_with(game.considered)
-
 pub view Tilts() {
   <section class="tilts">
     <h2 id="tilts-title">"Coming tilts"</h2>
@@ -21,7 +19,9 @@ pub view Tilts() {
           </span>
           <Arrow heading={tilt.downhill}/>
           <span class="tilt">{tilt.name}</span>
-          <span class="need"><Need touch={@flight?.needs(later + 1) else :nothing}/></span>
+          <span class="need">
+            <Need touch={game.course_ahead?.needs(later + 1) else :nothing}/>
+          </span>
         </li>
       }
     </ol>

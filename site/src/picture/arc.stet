@@ -1,11 +1,12 @@
 // The ball, its dotted arc, and the marks on deck that show where it will come down.
 import ../rules/ball { Flight, turns_to_bat, turns_to_bounce }
+import ../rules/course { Course }
 import ./chalk { Point, center }
 import ./shot { Shot, dots, point_on, shadow_on }
 
-pub view Arc(shot: Shot) {
-  <path class="dots behind" d={dots(shot.behind)}/>
-  <path class="dots ahead" d={dots(shot.ahead())}/>
+pub view Arc(ahead: Course, behind: [Flight] = []) {
+  <path class="dots behind" d={dots(behind)}/>
+  <path class="dots ahead" d={dots(ahead.legs)}/>
 }
 
 pub view Ball(at: Point) {
@@ -15,7 +16,7 @@ pub view Ball(at: Point) {
 pub view StruckBall(shot: Shot) {
   live ground = shadow_on(shot.flight, shot.progress)
 
-  <Arc shot={shot}/>
+  <Arc ahead={shot.ahead} behind={shot.behind}/>
   if shot.is_lost {
     <g class="fall" transform={@ground.translation()}>
       <ellipse cy="8" rx="24" ry="10"/>
@@ -29,22 +30,20 @@ pub view StruckBall(shot: Shot) {
   }
 }
 
-fn place_on_turn(flight: Flight, turn: Int) -> Text {
-  center(flight.at.toward(flight.heading, squares: turn - flight.flown)).translation()
-}
-
 // Each mark is in the color of what has to be there.
-pub view Marks(flight: Flight) {
-  if flight.flown < turns_to_bounce {
+pub view Marks(ahead: Course) {
+  if ahead.square(turns_to_bounce) is some(bounce) {
     <path
       class="cross bold of-table"
       d="M-17 -16 Q0 -2 18 17 M17 -17 Q-2 0 -17 17"
-      transform={place_on_turn(flight, turns_to_bounce)}
+      transform={center(bounce).translation()}
     />
   }
-  <path
-    class="ring of-{if flight.striker == :player { "sleeper" } else { "player" }}"
-    d="M10 -56 C-74 -62 -76 54 -2 55 C72 57 76 -48 -10 -50"
-    transform={place_on_turn(flight, turns_to_bat)}
-  />
+  if ahead.square(turns_to_bat) is some(bat) {
+    <path
+      class="ring of-{if ahead.legs[0].striker == :player { "sleeper" } else { "player" }}"
+      d="M10 -56 C-74 -62 -76 54 -2 55 C72 57 76 -48 -10 -50"
+      transform={center(bat).translation()}
+    />
+  }
 }

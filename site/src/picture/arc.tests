@@ -1,5 +1,5 @@
 import test_tabs { BrowserTab, css, open_tab, wait }
-import ../helpers { Silence, play, sail_to, status }
+import ../helpers { Silence, make, play, sail_to, status }
 import ../rules/grid { Heading, Square }
 import ../rules/rally { Move, Rally }
 import ../rules/voyage { crossings }
@@ -128,13 +128,12 @@ fn expect_a_true_picture(tab: BrowserTab, rally: Rally, move: Move) {
   (shown, flown) = (drawn(tab), really_flown(rally, move))
   expect shown.arc[..min(flown.size, shown.arc.size)] == flown
 
-  // Only the funnel cuts an arc short, and the marks are on the squares that come before it.
+  // Only the funnel cuts an arc short, and the marks are on its third and fifth squares.
   behind = if rally.ball is :flying(ball) { ball.flown } else { 0 }
   funnel =
     shown.arc.find_where(at => rally.deck.ground_at(Square { x: at.1 - 1, y: at.0 - 1 }) == :funnel)
   expect shown.arc.size == (funnel.map(at => at + 1) else (5 - behind))
-  clear = shown.arc[..(funnel else shown.arc.size)]
-  expect shown.cross == clear.get(2 - behind) and shown.ring == clear.get(4 - behind)
+  expect shown.cross == shown.arc.get(2 - behind) and shown.ring == shown.arc.get(4 - behind)
   if rally.ball is :flying(_) and move is not :wedge(_) {
     expect status(tab).contains("funnel") == (funnel is not none)
   }
@@ -157,19 +156,20 @@ fn point_at(tab: BrowserTab, move: Move) {
   tab.hover(words.for_move(move))
 }
 
+// These crossings have all the pianos, and two of them have a funnel.
+const obstructed = [9, 13, 15, 1]
+
 type Strays = List<Move> where it.size <= 4
 
-// It strays from a solution, since random play seldom keeps a ball up. These crossings have all the
-// pianos, and two have a funnel.
-test "whichever move is shown, the ball follows its arc" (turns: u8, strays: Strays) {
+// It strays from a solution, since random play seldom keeps a ball up.
+test "whichever move is shown, the ball follows its arc" (crossing: u8, turns: u8, strays: Strays) {
   set_time_limit(120s)
-  number = each(1, 9, 13, 15)
+  number = obstructed[Int(crossing) % obstructed.size]
   (tab, route) = (open_at(number, ""), crossings[number - 1].route())
   var rally = crossings[number - 1].start()
   for move in route[..Int(turns) % route.size] + strays {
     rally = rally.after(move) else continue
-    point_at(tab, move)
-    tab.click(words.for_move(move))
+    make(tab, move)
   }
 
   wait(3s)

@@ -8,7 +8,7 @@ import ./figures { Figure, Player, Wedge }
 import ./frame { frame_at }
 import ./guides { Ghosts, Target }
 import ./ship { Sea, Ship }
-import ./shot { Shot, bat_height, bat_reach, shot_at }
+import ./shot { bat_height, bat_reach, shot_at }
 import ./smears { Smears }
 import ./trimmings { Bunting, Trimmings }
 
@@ -16,13 +16,9 @@ live first_deck = game.crossing.start().deck
 live view_box = "-110 {@first_deck.ground.size * 50 - 385} 1150 750"
 live instant = frame_at(game.log, game.playhead)
 live lean = @instant.lean()
-live struck = shot_at(game.log, game.playhead)
+live struck = shot_at(game.log, game.playhead, game.considered)
 
-live aimed = if game.tool == :swing and game.is_still {
-  game.rally.flight_with(game.considered)
-} else {
-  none
-}
+live aimed = if game.tool == :swing and game.is_still { game.course_ahead } else { none }
 
 live shows_ghosts = game.is_still and (game.tilts_ahead > 1 or not game.rally.is_over())
 
@@ -56,7 +52,7 @@ view OnDeck() {
   if @shows_ghosts {
     <Ghosts deck={game.rally.deck} foreseen={game.foreseen} facing={-@instant.facing()}/>
   }
-  if @struck is some(struck) and not struck.is_lost { <Marks flight={struck.flight}/> }
+  if @struck is some(struck) { <Marks ahead={struck.ahead}/> }
   for move in game.open_moves key words.for_move(move) {
     <Target
       move={move}
@@ -65,7 +61,7 @@ view OnDeck() {
       on.pick={game.play(move)}
     />
   }
-  if @aimed is some(flight) { <Marks flight={flight}/> }
+  if @aimed is some(aimed) { <Marks ahead={aimed}/> }
 }
 
 // Everything on deck that can be moved.
@@ -90,7 +86,7 @@ view Company() {
 }
 
 view InTheAir() {
-  if @aimed is some(flight) { <Arc shot={Shot { flight }}/> }
+  if @aimed is some(aimed) { <Arc ahead={aimed}/> }
   if @struck is some(struck) {
     <StruckBall shot={struck}/>
   } else {

@@ -1,6 +1,8 @@
-// The shape of a shot. It's made of five legs, each of which is the flight as one turn begins.
+// The shape of a shot. It has up to five legs, each of which is the flight as one turn begins.
 import ../rules/ball { Flight, turns_to_bat, turns_to_bounce }
+import ../rules/course { Course, course_of }
 import ../rules/logbook { Logbook }
+import ../rules/rally { Move }
 import ./chalk { Point, center }
 
 const dots_per_leg = 6
@@ -10,14 +12,9 @@ pub const bat_reach = 22.0
 pub const bat_height = 33.0
 
 // The ball is `progress` of the way along the leg that `flight` begins.
-pub data Shot {
-  behind: List<Flight> = [],
-  flight: Flight,
-  progress: F64 = 0.0,
-  is_lost: Bool = false,
-}
+pub data Shot { behind: List<Flight>, flight: Flight, ahead: Course, progress: F64, is_lost: Bool }
 
-pub fn shot_at(log: Logbook, playhead: F64) -> Shot? {
+pub fn shot_at(log: Logbook, playhead: F64, considered: Move) -> Shot? {
   turn = playhead.floor().to_int_clamped(0, log.moves.size)
   progress = playhead - F64(turn)
   ball = log.pages[turn].ball
@@ -30,22 +27,15 @@ pub fn shot_at(log: Logbook, playhead: F64) -> Shot? {
   behind = List
     .filled_by(flight.flown, leg => turn - flight.flown + leg)
     .filter_map(past => leg_in(log, past))
-  Shot { behind, flight, progress, is_lost: ball is :lost(_) }
+
+  // While a turn plays out, the course allows for the move that was made in it.
+  move = if playhead == F64(log.turn) { considered } else { log.moves.get(turn) else Move.wait }
+  ahead = course_of(log.pages[turn], move) else Course {}
+  Shot { behind, flight, ahead, progress, is_lost: ball is :lost(_) }
 }
 
 fn leg_in(log: Logbook, turn: Int) -> Flight? {
   log.pages[turn].flight_with(try log.moves.get(turn))
-}
-
-// The legs that are still to come, if nothing gets in the way.
-pub fn Shot.ahead(self) -> List<Flight> {
-  var legs = List<Flight>(), leg = @flight
-  while not @is_lost and leg.flown < turns_to_bat {
-    legs.push(leg)
-    leg = leg.onward()
-  }
-
-  legs
 }
 
 pub fn shadow_on(leg: Flight, progress: F64) -> Point {

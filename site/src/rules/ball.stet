@@ -64,13 +64,18 @@ table glance(heading: Heading, is_lengthwise: Bool) -> Heading {
   _   | _     => heading.reversed()
 }
 
+// A square further on, and turned if it meets the piano there.
+pub fn Flight.onward_over(self, deck: Deck) -> Flight {
+  next = @onward()
+  :piano(piano) = next.touch(deck) else return next
+  Flight { ..next, heading: glance(@heading, piano.shape == :lengthwise) }
+}
+
 // Flies for one turn, over a deck that has already rolled.
 pub fn Flight.fly(self, deck: Deck) -> Ball {
-  next = @onward()
+  next = @onward_over(deck)
   match next.touch(deck) {
-    :nothing | :table => :flying(next)
-    :piano(piano) =>
-      :flying(Flight { ..next, heading: glance(@heading, piano.shape == :lengthwise) })
+    :nothing | :table | :piano(_) => :flying(next)
     :sleepers_bat =>
       :flying(Flight { at: next.at, heading: @heading.reversed(), striker: :sleeper })
     :players_bat => :held

@@ -1,0 +1,30 @@
+// Where a shot will go. All that the page shows or says of the ball's future comes from here.
+import ./ball { Flight, Touch, turns_to_bat }
+import ./grid { Square }
+import ./rally { Move, Rally }
+
+// Each leg is the flight as one turn begins.
+pub data Course { legs: List<Flight> = [], ends_at_funnel: Bool = false }
+
+// The rest of the shot that's in the air, or that the move strikes, if the player keeps still after
+// that move. A missing table doesn't cut it short.
+pub fn course_of(rally: Rally, move: Move) -> Course? {
+  var leg = try rally.flight_with(move), legs = List<Flight>()
+  while leg.flown < turns_to_bat {
+    legs.push(leg)
+    leg = leg.onward_over(rally.foresee(move, legs.size))
+    if rally.deck.ground_at(leg.at) == :funnel { return Course { legs, ends_at_funnel: true } }
+  }
+
+  Course { legs }
+}
+
+// A square of the shot, counted from the bat, unless it's behind the ball or beyond the funnel.
+pub fn Course.square(self, number: Int) -> Square? {
+  @legs.first_where(leg => leg.flown + 1 == number).map(leg => leg.onward().at)
+}
+
+// What the ball has to touch after so many more turns. Beyond the funnel, that's nothing.
+pub fn Course.needs(self, turns: Int) -> Touch {
+  if @ends_at_funnel and turns > @legs.size { :nothing } else { @legs[0].needs(turns) }
+}
