@@ -1,8 +1,9 @@
 // Faint marks that help with the next move: where things will roll to, and where to click.
 import ../rules/ball { turns_to_bat, turns_to_bounce }
+import ../rules/course { course_of }
 import ../rules/deck { Deck }
 import ../rules/grid { Square }
-import ../rules/rally { Move }
+import ../rules/rally { Move, Rally }
 import ../words
 import ./chalk { center, corner, square_size }
 import ./figures { Figure, Wedge }
@@ -23,7 +24,7 @@ pub view Ghosts(deck: Deck, foreseen: Deck, facing: Int) {
   }
 }
 
-// The squares on which a click makes this move. For a swing, that's anywhere along its course.
+// The squares on which a click makes this move. A swing's are in a line, even if its course bends.
 fn squares_for(move: Move, player: Square) -> List<Square> {
   match move {
     :wait => [player]
@@ -32,7 +33,7 @@ fn squares_for(move: Move, player: Square) -> List<Square> {
   }
 }
 
-pub view Target(move: Move, player: Square, on.point: Move?, on.pick) {
+pub view Target(move: Move, rally: Rally, on.point: Move?, on.pick) {
   <g
     class="target"
     role="presentation"
@@ -41,26 +42,32 @@ pub view Target(move: Move, player: Square, on.point: Move?, on.pick) {
     on.pointerleave={on.point(none)}
     on.click={on.pick()}
   >
-    for i, square in squares_for(move, player) key i {
+    for i, square in squares_for(move, rally.deck.player) key i {
       <rect transform={corner(square).translation()} width={square_size} height={square_size}/>
     }
-    <Sign move={move} player={player}/>
+    <Sign move={move} rally={rally}/>
   </g>
 }
 
-view Sign(move: Move, player: Square) {
+// A swing's sign is a cross at its bounce. If the piano or the funnel keeps the ball from bouncing
+// straight ahead, where a click would make that swing, it gets an arrowhead as a step does.
+view Sign(move: Move, rally: Rally) {
+  player = rally.deck.player
+
   match move {
     :wait => {}
-    :step(way) => <path
+    :swing(way)
+      if course_of(rally, move)?.square(turns_to_bounce) is some(bounce)
+        and bounce == player.toward(way, squares: turns_to_bounce) => <path
+          d="M-11 -11 L11 11 M11 -11 L-11 11"
+          transform={center(bounce).translation()}
+        />
+    :step(way) | :swing(way) => <path
       d="M-11 24 L0 12 L11 24"
       transform="{center(player.toward(way)).translation()} rotate({Int(way) * 45})"
     />
     :wedge(way) => <g class="of-wedge" transform={center(player.toward(way)).translation()}>
       <Wedge/>
     </g>
-    :swing(way) => <path
-      d="M-11 -11 L11 11 M11 -11 L-11 11"
-      transform={center(player.toward(way, squares: turns_to_bounce)).translation()}
-    />
   }
 }

@@ -1,5 +1,5 @@
 import test_tabs { css, open_tab }
-import ../helpers { Silence, is_at, play, score }
+import ../helpers { Silence, is_at, play, sail_to, score }
 import ../speaker { Speaker }
 
 with test_tabs, Speaker = Silence {}
@@ -63,4 +63,18 @@ test "each move is clicked on the squares that it's about" {
     == "translate(200 200)"
   expect tab.attribute(css("[data-move='Swing right'] rect:last-of-type"), "transform")
     == "translate(600 200)"
+}
+
+test "a swing that won't bounce straight ahead has no faint cross, but takes the same clicks" {
+  tab = open_tab("/")
+  sail_to(tab, 13)
+  play(tab, "n e n n w +w")
+  tab.click("Swing")
+  expect is_at(tab, "[data-move='Swing down and left'] path", 2, 4)
+
+  (at_piano, at_funnel) = ("[data-move='Swing up and left']", "[data-move='Swing down']")
+  expect tab.attribute(css("{at_piano} path"), "transform") == "translate(450 50) rotate(315)"
+  expect tab.attribute(css("{at_funnel} path"), "transform") == "translate(550 250) rotate(180)"
+  expect tab.attribute(css("{at_piano} rect:last-of-type"), "transform") == "translate(0 -400)"
+  expect tab.attribute(css("{at_funnel} rect:last-of-type"), "transform") == "translate(500 600)"
 }

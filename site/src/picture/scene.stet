@@ -56,7 +56,7 @@ view OnDeck() {
   for move in game.open_moves key words.for_move(move) {
     <Target
       move={move}
-      player={game.rally.deck.player}
+      rally={game.rally}
       on.point={game.point_at(value)}
       on.pick={game.play(move)}
     />
