@@ -81,12 +81,32 @@ pub fn Rally.after(self, move: Move) -> Rally? {
 
 // Where things will stand after a move and some tilts, if the player keeps still from then on.
 pub fn Rally.foresee(self, move: Move, tilts: Size) -> Deck {
-  var rally = copy self
-  if @refusal(move) is none { rally.change_deck(move) }
-  for tilt in @coming_tilts(tilts) {
-    if tilt.downhill is some(downhill) { rally.deck = rally.deck.tilted(downhill) }
+  claim result == deck_after_tilts(self, move, tilts)
+
+  var deck = @deck_with(move)
+  for done, tilt in @coming_tilts(tilts) {
+    invariant deck == deck_after_tilts(self, move, done)
+
+    if tilt.downhill is some(downhill) { deck = deck.tilted(downhill) }
   }
 
+  deck
+}
+
+// The same a tilt at a time, for proofs that go from one turn to the next.
+pub spec fn deck_after_tilts(rally: Rally, move: Move, tilts: Size) -> Deck {
+  if tilts == 0 { return rally.deck_with(move) }
+  before = deck_after_tilts(rally, move, tilts - 1)
+  if rally.tilt(later: tilts - 1).downhill is some(downhill) {
+    before.tilted(downhill)
+  } else {
+    before
+  }
+}
+
+fn Rally.deck_with(self, move: Move) -> Deck {
+  var rally = copy self
+  if @refusal(move) is none { rally.change_deck(move) }
   rally.deck
 }
 
