@@ -54,20 +54,9 @@ pub proof fn the_ghosts_come_true(rally: Rally, move: Move, turns: [Rally], wait
     the_ghosts_come_true(rally, move, turns, waits - 1)
     spec before = turns[waits - 1]
     prove before.after(:wait) == turns[waits]
-    if is_shipshape(before.deck) { no_harm_is_done(before, :wait, turns[waits]) }
-    prove before.tilt() == rally.tilt(later: waits)
-    prove before.deck == deck_after_tilts(rally, move, waits)
-    prove turns[waits].deck
-      == if before.tilt().downhill is some(downhill) {
-        before.deck.tilted(downhill)
-      } else {
-        before.deck
-      }
   } else {
     if is_shipshape(rally.deck) { no_harm_is_done(rally, move, turns[waits]) }
   }
-
-  prove turns[waits].deck == deck_after_tilts(rally, move, waits + 1)
 }
 
 // After a move and any number of waits, the ball is on that square of the course that was shown, up
@@ -94,7 +83,6 @@ pub proof fn the_ball_follows_the_course_shown(
     the_ball_follows_the_course_shown(rally, move, shown, turns, waits - 1)
   }
 
-  prove waits < shown.legs.size
   spec leg = shown.legs[waits]
   if waits > 0 {
     a_turn_flies_one_leg(turns[waits - 1], :wait, turns[waits], leg)

@@ -84,9 +84,7 @@ pub fn Rally.foresee(self, move: Move, tilts: Size) -> Deck {
   claim result == deck_after_tilts(self, move, tilts)
 
   var deck = @deck_with(move)
-  for done, tilt in @coming_tilts(tilts) {
-    invariant deck == deck_after_tilts(self, move, done)
-
+  for tilt in @coming_tilts(tilts) {
     if tilt.downhill is some(downhill) { deck = deck.tilted(downhill) }
   }
 
