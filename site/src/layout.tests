@@ -1,0 +1,48 @@
+import test_tabs { BoundingBox, BrowserTab, css, open_tab, wait }
+import ./helpers { Silence, play, sail_to, status }
+import ./rules/voyage { crossings }
+import ./speaker { Speaker }
+
+with test_tabs, Speaker = Silence {}
+
+data Screen { width: Int, height: Int }
+
+fn Screen.shows(self, box: BoundingBox) -> Bool {
+  0.0 <= box.x <= F64(@width) - box.width and 0.0 <= box.y <= F64(@height) - box.height
+}
+
+fn open_on(screen: Screen, crossing: Int) -> BrowserTab {
+  tab = open_tab("/")
+  tab.set_frame_rate(4)
+  tab.resize(screen.width, screen.height)
+  sail_to(tab, crossing)
+  tab
+}
+
+fn expect_all_in_view(tab: BrowserTab, screen: Screen) {
+  tilts = tab.bounding_boxes(css(".tilts li"))
+  deck = tab.bounding_box(css(".ship .rails"))
+  line = tab.bounding_boxes(css(".report > *"))
+  buttons = tab.bounding_boxes(css(".controls button"))
+  for box in tilts + [deck] + line + buttons { expect screen.shows(box) }
+  for box in tilts + line + buttons { expect not box.overlaps(deck) }
+  expect tab.bounding_box(css(".slate")).y == 0.0
+
+  expect tilts.size == 10 and tilts.all(tilt => tilt.width >= 30.0) and deck.width >= 8.0 * 30.0
+  for button in buttons { expect button.width >= 44.0 and button.height >= 44.0 }
+}
+
+test "a phone held sideways shows a whole rally, with no scrolling" {
+  set_time_limit(120s)
+  screen = each(Screen { width: 844, height: 390 }, Screen { width: 667, height: 375 })
+  tab = open_on(screen, 12)
+  expect_all_in_view(tab, screen)
+  for move in crossings[11].solution.words() {
+    play(tab, move)
+    expect_all_in_view(tab, screen)
+  }
+
+  expect status(tab).starts_with("Rally complete")
+  tab.click("Undo")
+  expect_all_in_view(tab, screen)
+}
