@@ -46,3 +46,40 @@ test "a phone held sideways shows a whole rally, with no scrolling" {
   tab.click("Undo")
   expect_all_in_view(tab, screen)
 }
+
+const sideways_phones = [
+  Screen { width: 640, height: 360 },
+  Screen { width: 667, height: 375 },
+  Screen { width: 844, height: 390 },
+  Screen { width: 956, height: 440 },
+]
+
+test "every crossing fits a sideways phone, where no scrolling can hide a tilt" {
+  set_time_limit(120s)
+  screen = sideways_phones[each(0..sideways_phones.size)]
+  tab = open_on(screen, 1)
+  for number in 1..=crossings.size {
+    sail_to(tab, number)
+    if number > 1 { tab.click("Ask the steward for a hint") }
+    tab.scroll_by(css(".tilts"), 0.0, 2000.0)
+    expect tab.bounding_boxes(css(".tilts li")).all(tilt => screen.shows(tilt))
+    expect screen.shows(tab.bounding_box(css(".story")))
+    tab.scroll_by(css(".tilts"), 0.0, -2000.0)
+    expect_all_in_view(tab, screen)
+    expect not tab.overflows_horizontally(css("html"))
+  }
+}
+
+test "the longest lines under the picture fit a sideways phone" {
+  set_time_limit(120s)
+  screen = sideways_phones[each(0..sideways_phones.size)]
+  tab = open_on(screen, 15)
+  play(tab, "!w . .")
+  tab.click("Wait")
+  expect status(tab).starts_with("This rally is over.")
+  expect_all_in_view(tab, screen)
+  tab.click("Start over")
+  play(tab, crossings[14].solution)
+  expect tab.is_visible("Look back at the chart")
+  expect_all_in_view(tab, screen)
+}
