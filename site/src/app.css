@@ -35,3 +35,30 @@ nav { display: flex; flex: none; gap: 6px }
   nav button { min-height: 32px; padding: 2px 10px; font-size: 0.85rem }
   .hands { width: min(100%, 360px); margin-inline: auto }
 }
+
+/* On a phone held sideways, the board stays put at the window's height, and all else is beside it. */
+@media (orientation: landscape) and (max-width: 1000px) and (max-height: 500px) {
+  .slate {
+    grid-template:
+      "header board" "number board" "name board" "score board" "hands board" "story board" 1fr
+      / 224px minmax(0, 660px);
+    gap: 4px 10px;
+    justify-content: center;
+    padding: 3px 8px;
+    border-width: 5px;
+  }
+
+  .board {
+    position: sticky;
+    top: 8px;
+    display: grid;
+    grid-template: auto minmax(0, 1fr) auto / minmax(0, 1fr);
+    height: calc(100dvh - 16px);
+  }
+
+  header { flex-wrap: wrap; gap: 4px }
+  nav { gap: 4px; width: 100% }
+  nav button { flex: auto; min-height: 32px; padding: 2px; font-size: 0.85rem }
+  .about { display: contents }
+  .hands { gap: 6px }
+}

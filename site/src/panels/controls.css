@@ -14,3 +14,11 @@
 .refused { opacity: 0.4 }
 .wipes { grid-column: 1 / -1; display: flex; gap: 6px }
 .wipes button { flex: auto }
+
+/* A phone held sideways. */
+@media (orientation: landscape) and (max-width: 1000px) and (max-height: 500px) {
+  .controls, .tools, .pad, .wipes { gap: 4px }
+  .tools, .pad { grid-auto-rows: 44px }
+  .pad { grid-template-columns: repeat(3, 44px) }
+  .tools button, .wipes button { min-height: 44px; padding: 0; font-size: 1rem }
+}

@@ -15,3 +15,15 @@ dd { margin: 0; font-size: 1.35rem; line-height: 1.1 }
   dl div { display: flex; gap: 6px; align-items: baseline }
   dd { font-size: 1rem }
 }
+
+/* On a phone held sideways these take rows of the slate, so the story can follow the buttons. */
+@media (orientation: landscape) and (max-width: 1000px) and (max-height: 500px) {
+  .crossing { display: contents }
+  .number-of { grid-area: number; font-size: 0.85rem; line-height: 1 }
+  h2 { grid-area: name; font-size: 1.2rem }
+  .story { grid-area: story; min-height: 0; font-size: 0.92rem }
+  dl { grid-area: score; gap: 0; justify-content: space-between }
+  dl div { display: flex; gap: 4px; align-items: baseline }
+  dt { font-size: 0.75rem; line-height: 1.1 }
+  dd { font-size: 0.92rem; white-space: nowrap }
+}

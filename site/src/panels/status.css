@@ -16,3 +16,10 @@
 @media (max-width: 620px) {
   [role="status"] { font-size: 1rem }
 }
+
+/* A phone held sideways. */
+@media (orientation: landscape) and (max-width: 1000px) and (max-height: 500px) {
+  .report { flex-wrap: nowrap; gap: 8px; min-height: 40px; padding: 0; line-height: 1.15 }
+  p, [role="status"] { font-size: 0.92rem }
+  button { flex: none; max-width: 8em; min-height: 40px; padding-block: 0; font-size: 0.92rem; white-space: normal }
+}

@@ -41,3 +41,11 @@ li :global(.arrow) { width: 36px; height: 36px; stroke-width: 4.5 }
   li :global(.arrow) { width: 26px; height: 26px }
   .tilt { position: absolute; width: 1px; height: 1px; overflow: hidden; clip-path: inset(50%) }
 }
+
+/* A phone held sideways. */
+@media (orientation: landscape) and (max-width: 1000px) and (max-height: 500px) {
+  .tilts { display: flex; gap: 6px }
+  h2 { width: min-content; margin-top: 12px; font-size: 0.75rem; text-align: right }
+  ol { height: 60px }
+  li { padding: 0 }
+}

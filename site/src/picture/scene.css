@@ -39,6 +39,14 @@ svg { position: absolute; inset: 0; width: 100%; height: 100%; overflow: visible
   svg.chalk { stroke-width: 4.5 }
 }
 
+/* On a phone held sideways, it has the height that the tilts and the words leave. */
+@media (orientation: landscape) and (max-width: 1000px) and (max-height: 500px) {
+  .scene { width: auto; max-width: 100%; height: 100%; aspect-ratio: 1150 / 750 }
+  svg { left: 0; width: 100% }
+  svg.chalk { stroke-width: 4.5 }
+  .mumble { top: 0; box-shadow: 0 0 6px 4px #232d31e0; font-size: 0.85rem }
+}
+
 @keyframes drift {
   from { translate: -0.7% 0 }
   to { translate: 0.7% 0.5% }
