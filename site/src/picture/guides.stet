@@ -2,7 +2,7 @@
 import ../rules/ball { turns_to_bat, turns_to_bounce }
 import ../rules/course { course_of }
 import ../rules/deck { Deck }
-import ../rules/grid { Square }
+import ../rules/grid { Heading, Square }
 import ../rules/rally { Move, Rally }
 import ../words
 import ./chalk { center, corner, square_size }
@@ -49,6 +49,11 @@ pub view Target(move: Move, rally: Rally, on.point: Move?, on.pick) {
   </g>
 }
 
+fn bounces_straight_ahead(rally: Rally, way: Heading) -> Bool {
+  bounce = course_of(rally, :swing(way))?.square(turns_to_bounce)
+  bounce == rally.deck.player.toward(way, squares: turns_to_bounce)
+}
+
 // A swing's sign is a cross at its bounce. If the piano or the funnel keeps the ball from bouncing
 // straight ahead, where a click would make that swing, it gets an arrowhead as a step does.
 view Sign(move: Move, rally: Rally) {
@@ -56,12 +61,10 @@ view Sign(move: Move, rally: Rally) {
 
   match move {
     :wait => {}
-    :swing(way)
-      if course_of(rally, move)?.square(turns_to_bounce) is some(bounce)
-        and bounce == player.toward(way, squares: turns_to_bounce) => <path
-          d="M-11 -11 L11 11 M11 -11 L-11 11"
-          transform={center(bounce).translation()}
-        />
+    :swing(way) if bounces_straight_ahead(rally, way) => <path
+      d="M-11 -11 L11 11 M11 -11 L-11 11"
+      transform={center(player.toward(way, squares: turns_to_bounce)).translation()}
+    />
     :step(way) | :swing(way) => <path
       d="M-11 24 L0 12 L11 24"
       transform="{center(player.toward(way)).translation()} rotate({Int(way) * 45})"
