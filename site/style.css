@@ -20,6 +20,9 @@
   --font-size: 17px;
 }
 
+/* Whatever is scrolled to, such as a button with the focus, stops clear of the tilts. */
+html { scroll-padding-top: 104px }
+
 body {
   background: var(--slate) url(/dust.svg);
   color: var(--chalk);

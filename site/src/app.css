@@ -25,20 +25,27 @@ nav { display: flex; flex: none; gap: 6px }
 
 @media (max-width: 860px) {
   .slate {
-    grid-template: "header" "about" "board" "hands" 1fr / minmax(0, 1fr);
-    gap: 8px;
+    display: flex;
+    flex-direction: column;
+    container-type: inline-size;
+    gap: 0;
     padding: 10px 10px 20px;
     border-width: 5px;
   }
 
+  /* The tilts only stick within their parent's box, so that has to be the whole slate. */
+  .board { display: contents; container-type: normal }
+
   header { flex-wrap: wrap }
   nav button { min-height: 32px; padding: 2px 10px; font-size: 0.85rem }
-  .hands { width: min(100%, 360px); margin-inline: auto }
+  .about { margin-block: 8px }
+  .hands { width: min(100%, 360px); margin: 8px auto 0 }
 }
 
-/* On a phone held sideways, the board stays put at the window's height, and all else is beside it. */
-@media (orientation: landscape) and (max-width: 1000px) and (max-height: 500px) {
+/* In a small, wide window, the board stays put at the window's height, and all else is beside it. */
+@media (orientation: landscape) and (max-width: 1000px) and (max-height: 680px) {
   .slate {
+    display: grid;
     grid-template:
       "header board" "number board" "name board" "score board" "hands board" "story board" 1fr
       / 224px minmax(0, 660px);
@@ -54,11 +61,12 @@ nav { display: flex; flex: none; gap: 6px }
     display: grid;
     grid-template: auto minmax(0, 1fr) auto / minmax(0, 1fr);
     height: calc(100dvh - 16px);
+    container-type: inline-size;
   }
 
   header { flex-wrap: wrap; gap: 4px }
   nav { gap: 4px; width: 100% }
   nav button { flex: auto; min-height: 32px; padding: 2px; font-size: 0.85rem }
   .about { display: contents }
-  .hands { gap: 6px }
+  .hands { gap: 6px; margin-top: 0 }
 }

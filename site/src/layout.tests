@@ -83,3 +83,66 @@ test "the longest lines under the picture fit a sideways phone" {
   expect tab.is_visible("Look back at the chart")
   expect_all_in_view(tab, screen)
 }
+
+fn expect_tilts_in_view(tab: BrowserTab, screen: Screen) {
+  arrows = tab.bounding_boxes(css(".tilts .arrow"))
+  expect arrows.size == 10
+  for tilt in tab.bounding_boxes(css(".tilts li")) { expect screen.shows(tilt) }
+  for i, arrow in arrows {
+    expect screen.shows(arrow) and arrow.width >= 24.0 and arrow.height >= 24.0
+    expect i == 0 or arrows[i - 1].x + arrows[i - 1].width <= arrow.x
+  }
+
+  // Pointing at a tilt fails if anything is drawn over it.
+  for place in [1, 5, 10] {
+    tab.point_at(css(".tilts li:nth-child({place})"), 12.0, 30.0)
+  }
+}
+
+// These are common sizes, and those on either side of each place where the layout changes.
+const windows: List<(Int, Int)> = [
+  (320, 480), (375, 553), (390, 844), (500, 620), (620, 621), (621, 700), (768, 1024),
+  (568, 320), (800, 600), (800, 681), (860, 700), (861, 700), (1000, 680),
+  (1001, 400), (1024, 600), (1280, 300), (1280, 800), (1920, 1080),
+]
+
+test "all ten tilts are in view in any window, however it's scrolled" {
+  set_time_limit(120s)
+  (width, height) = windows[each(0..windows.size)]
+  screen = Screen { width, height }
+  tab = open_on(screen, 12)
+  tab.set_reduced_motion(true)
+  expect_tilts_in_view(tab, screen)
+  for button in ["Wait", "Undo", "Ask the steward for a hint"] {
+    tab.click(button)
+    expect_tilts_in_view(tab, screen)
+  }
+
+  for distance in [2000.0, -150.0, -2000.0] {
+    tab.scroll_by(css(".tilts"), 0.0, distance)
+    expect_tilts_in_view(tab, screen)
+  }
+}
+
+test "a small window that's scrolled to the buttons shows the whole deck under the tilts" {
+  set_time_limit(120s)
+  screen = each(Screen { width: 800, height: 600 }, Screen { width: 375, height: 553 })
+  tab = open_on(screen, 12)
+  buttons = tab.bounding_box(css(".controls"))
+  tab.scroll_by(css(".tilts"), 0.0, (buttons.y + buttons.height - F64(screen.height)).ceil())
+  for move in crossings[11].solution.words() {
+    // A phone crops the tip of the bow, so the deck's length is taken from its seams.
+    (rails, seams) = (tab.bounding_box(css(".rails")), tab.bounding_box(css(".ship > .seams")))
+    deck = BoundingBox { ..rails, x: seams.x, width: seams.width }
+    tilts = tab.bounding_box(css(".tilts"))
+    expect screen.shows(tilts)
+    for box in [deck] + tab.bounding_boxes(css(".report > *, .controls button")) {
+      expect screen.shows(box) and not box.overlaps(tilts)
+    }
+
+    play(tab, move)
+  }
+
+  expect status(tab).starts_with("Rally complete")
+  expect_tilts_in_view(tab, screen)
+}

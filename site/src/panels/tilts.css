@@ -1,4 +1,16 @@
-.tilts { display: flex; gap: 12px; width: 100%; max-width: 800px; margin-inline: auto }
+/* The tilts stop at the window's edge, and the rest of the slate scrolls under them. */
+.tilts {
+  position: sticky;
+  inset-block: 0;
+  z-index: 1;
+  display: flex;
+  gap: 12px;
+  width: 100%;
+  max-width: 800px;
+  margin-inline: auto;
+  background: #232d31;
+  box-shadow: 0 0 6px 3px #232d31;
+}
 
 h2 {
   width: min-content;
@@ -42,9 +54,9 @@ li :global(.arrow) { width: 36px; height: 36px; stroke-width: 4.5 }
   .tilt { position: absolute; width: 1px; height: 1px; overflow: hidden; clip-path: inset(50%) }
 }
 
-/* A phone held sideways. */
-@media (orientation: landscape) and (max-width: 1000px) and (max-height: 500px) {
-  .tilts { display: flex; gap: 6px }
+/* A small window that's wider than it's tall, such as a sideways phone. */
+@media (orientation: landscape) and (max-width: 1000px) and (max-height: 680px) {
+  .tilts { position: static; display: flex; gap: 6px; background: none; box-shadow: none }
   h2 { width: min-content; margin-top: 12px; font-size: 0.75rem; text-align: right }
   ol { height: 60px }
   li { padding: 0 }

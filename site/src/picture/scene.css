@@ -39,8 +39,8 @@ svg { position: absolute; inset: 0; width: 100%; height: 100%; overflow: visible
   svg.chalk { stroke-width: 4.5 }
 }
 
-/* On a phone held sideways, it has the height that the tilts and the words leave. */
-@media (orientation: landscape) and (max-width: 1000px) and (max-height: 500px) {
+/* In a small, wide window, it has the height that the tilts and the words leave. */
+@media (orientation: landscape) and (max-width: 1000px) and (max-height: 680px) {
   .scene { width: auto; max-width: 100%; height: 100%; aspect-ratio: 1150 / 750 }
   svg { left: 0; width: 100% }
   svg.chalk { stroke-width: 4.5 }
