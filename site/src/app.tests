@@ -66,6 +66,37 @@ test "a lost ball can be undone, and starting over can be redone" {
   expect is_at(tab, ".piece.of-player", 2, 3) and tab.is_disabled("Redo")
 }
 
+test "every way of undoing goes back through a long rally, a turn at a time" {
+  set_time_limit(120s)
+  key: Str? = each(none, "z", "backspace", "ctrl+z")
+  tab = open_tab("/")
+  tab.set_frame_rate(4)
+  play(tab, "w " + ". ".repeat(128) + "n")
+  for turn in reverse 0..130 {
+    if key is some(name) { tab.press(name) } else { tab.click("Undo") }
+    expect score(tab)[2] == "{turn}"
+  }
+
+  play(tab, "")
+  expect tab.is_disabled("Undo") and is_at(tab, ".piece.of-player", 1, 2)
+}
+
+test "a long rally can be started over, and all of it redone" {
+  set_time_limit(120s)
+  uses_keys = each(false, true)
+  tab = open_tab("/")
+  tab.set_frame_rate(4)
+  play(tab, "w " + ". ".repeat(128) + "n")
+  if uses_keys { tab.press("r") } else { tab.click("Start over") }
+  for turn in 0..130 {
+    expect score(tab)[2] == "{turn}"
+    if uses_keys { tab.press("y") } else { tab.click("Redo") }
+  }
+
+  play(tab, "")
+  expect tab.is_disabled("Redo") and is_at(tab, ".piece.of-player", 0, 1)
+}
+
 test "the slate fits a phone and a tablet" {
   tab = open_tab("/")
   tab.resize(each(340, 900), 800)

@@ -86,13 +86,24 @@ pub fn sail_to(destination: Int) {
 }
 
 pub fn turn_to(turn: Int) {
+  claim @log.pages == old @log.pages
+  claim if 0 <= turn < @log.pages.size { @log.turn == turn }
+
   @log.turn_to(turn)
   settle()
 }
 
-pub fn undo() { turn_to(@log.turn - 1) }
+pub fn undo() {
+  claim @log.turn == max(old @log.turn - 1, 0) and @log.pages == old @log.pages
 
-pub fn redo() { turn_to(@log.turn + 1) }
+  turn_to(@log.turn - 1)
+}
+
+pub fn redo() {
+  claim @log.turn == min(old @log.turn + 1, @log.moves.size) and @log.pages == old @log.pages
+
+  turn_to(@log.turn + 1)
+}
 
 // Why a tool is no use in any direction, if it isn't.
 pub fn objection_to(wanted: Tool) -> Refusal? {

@@ -1,15 +1,20 @@
 // Every turn of one rally, for undo and redo. There's no limit to how many it keeps.
 import ./rally { Move, Rally }
 
-// `moves[i]` led from `pages[i]` to `pages[i + 1]`. The pages after `turn` have been undone.
+// The pages after `turn` have been undone.
 pub type Logbook {
   pub readonly pages: List<Rally>,
   pub readonly moves: List<Move>,
   pub readonly turn: Int,
 }
   claim 0 <= @turn <= @moves.size and @pages.size == @moves.size + 1
+  claim every i, move in @moves { @pages[i].after(move) == @pages[i + 1] }
 
-pub fn Logbook.new(take start: Rally) -> Logbook { Logbook { pages: [start], moves: [], turn: 0 } }
+pub fn Logbook.new(take start: Rally) -> Logbook {
+  claim result.pages == [start]
+
+  Logbook { pages: [start], moves: [], turn: 0 }
+}
 
 pub fn Logbook.now(self) -> read Rally { @pages[@turn] }
 
@@ -17,6 +22,8 @@ pub fn Logbook.now(self) -> read Rally { @pages[@turn] }
 pub fn Logbook.play(edit self, move: Move) -> Bool {
   claim result == ((old self).now().refusal(move) is none)
   claim if result { @turn == old @turn + 1 } else { identical(self, old self) }
+  claim if result { (old self).now().after(move) == @now() }
+  claim if result { @moves.size == @turn and @moves.last() == move }
   claim every earlier in 0..=old @turn { @pages[earlier] == (old @pages)[earlier] }
 
   next = @now().after(move) else return false
@@ -30,7 +37,7 @@ pub fn Logbook.play(edit self, move: Move) -> Bool {
 
 // Turns to any page, or to the nearest that there is. Undo, redo and starting over all come here.
 pub fn Logbook.turn_to(edit self, turn: Int) {
-  claim identical(@pages, old @pages)
+  claim identical(@pages, old @pages) and identical(@moves, old @moves)
   claim if 0 <= turn < @pages.size { @turn == turn and @now() == (old @pages)[turn] }
 
   @turn = turn.clamp(0, @moves.size)
