@@ -17,7 +17,15 @@ pub fn Piece.far_end(self) -> Square {
   Square { x: @at.x + @shape.width - 1, y: @at.y + @shape.height - 1 }
 }
 
-pub fn Piece.covers(self, square: Square) -> Bool { square == @at or square == @far_end() }
+pub fn Piece.covers(self, square: Square) -> Bool {
+  spec offset = (square.x - @at.x, square.y - @at.y)
+  claim result
+    == (offset == (0, 0)
+      or (offset == (1, 0) and @shape == :lengthwise)
+      or (offset == (0, 1) and @shape == :crosswise))
+
+  square == @at or square == @far_end()
+}
 
 fn Piece.rolled(self, downhill: Heading) -> Piece { Piece { ..self, at: @at.toward(downhill) } }
 
@@ -29,6 +37,9 @@ pub data Deck {
 }
 
 pub fn Deck.ground_at(self, square: Square) -> Ground {
+  spec is_on_plan = 0 <= square.y < @ground.size and 0 <= square.x < @ground[square.y].size
+  claim if is_on_plan { result == @ground[square.y][square.x] } else { result == :sea }
+
   row = @ground.get(square.y) else return :sea
   row.get(square.x) else :sea
 }
@@ -38,6 +49,8 @@ pub fn Deck.piece_at(self, square: Square) -> Piece? {
 }
 
 pub fn Deck.has_at(self, kind: Kind, square: Square) -> Bool {
+  claim result == any piece in @pieces { piece.kind == kind and piece.covers(square) }
+
   @pieces.any(piece => piece.kind == kind and piece.covers(square))
 }
 

@@ -1,29 +1,93 @@
 // The game's promises, proved for every deck, roll and move.
 import ./ball { Flight }
 import ./course { Course, course_of }
-import ./deck { is_downhill_of, is_shipshape }
+import ./deck { Piece, is_downhill_of, is_shipshape }
 import ./grid { Square }
 import ./rally { Move, Rally, deck_after_tilts }
 
-spec fn is_struck(rally: Rally, move: Move, flight: Flight) -> Bool {
-  move == :swing(flight.heading) and flight.at == rally.deck.player
+// Whether the ball begins the turn in this flight, because it's in the air or the move strikes it.
+spec fn sets_off(rally: Rally, move: Move, flight: Flight) -> Bool {
+  struck = Flight { at: rally.deck.player, heading: flight.heading, striker: :player, flown: 0 }
+  rally.ball == :flying(flight) or (move == :swing(flight.heading) and flight == struck)
 }
+
+// Whether the ball stays up on its next square, and doesn't come down to the table or a bat.
+spec fn stays_up(flight: Flight) -> Bool { flight.flown + 1 != 3 and flight.flown + 1 != 5 }
 
 // Once struck, the ball keeps its course until it touches something.
 pub proof fn the_ball_keeps_its_course(rally: Rally, move: Move, next: Rally, flight: Flight) {
-  require rally.ball == :flying(flight) or is_struck(rally, move, flight)
-  require rally.after(move) == next
+  require sets_off(rally, move, flight) and rally.after(move) == next
 
   spec ahead = flight.at.toward(flight.heading)
+  spec meets_his_bat = flight.flown == 4 and next.deck.has_at(:sleeper, ahead)
+  spec meets_the_piano = stays_up(flight) and next.deck.has_at(:piano, ahead)
   claim ahead.x == flight.at.x + flight.heading.dx and ahead.y == flight.at.y + flight.heading.dy
   claim match next.ball {
-    :flying(onward) => onward.at == ahead
-      and (onward.heading == flight.heading
-        or next.deck.has_at(:sleeper, ahead)
-        or next.deck.has_at(:piano, ahead))
+    :flying(onward) =>
+      onward.at == ahead and (onward.heading == flight.heading or meets_his_bat or meets_the_piano)
     :held => next.deck.player == ahead
     :lost(fall) => fall.at == ahead
       and (fall.flown == 3 or fall.flown == 5 or next.deck.ground_at(ahead) == :funnel)
+  }
+}
+
+// Each turn adds one to a shot's count of squares. Only a bat, at the fifth, begins a new shot.
+pub proof fn a_shot_counts_its_squares(rally: Rally, move: Move, next: Rally, flight: Flight) {
+  require sets_off(rally, move, flight) and rally.after(move) == next
+
+  claim match next.ball {
+    :flying(reply) if flight.flown == 4 => reply.flown == 0
+    :flying(onward) | :lost(onward) =>
+      onward.flown == flight.flown + 1 and onward.striker == flight.striker
+    :held => flight.flown == 4
+  }
+}
+
+// The funnel stops the ball on any square of a shot. While the ball stays up, nothing else does.
+pub proof fn the_funnel_stops_the_ball(rally: Rally, move: Move, next: Rally, flight: Flight) {
+  require sets_off(rally, move, flight) and rally.after(move) == next and is_shipshape(rally.deck)
+
+  spec ahead = flight.at.toward(flight.heading)
+  spec is_funnel = rally.deck.ground_at(ahead) == :funnel
+  claim if is_funnel { next.ball is :lost(fall) and fall.at == ahead }
+  claim if stays_up(flight) and not is_funnel { next.ball is :flying(_) }
+
+  no_harm_is_done(rally, move, next)
+}
+
+// A slanting shot is mirrored in the piano's long side, and a straight one comes straight back.
+pub proof fn the_piano_turns_the_ball(
+  rally: Rally,
+  move: Move,
+  next: Rally,
+  flight: Flight,
+  piano: Piece,
+) {
+  require sets_off(rally, move, flight) and rally.after(move) == next and is_shipshape(rally.deck)
+  require next.deck.pieces.has(piano) and piano.kind == :piano
+  require stays_up(flight) and piano.covers(flight.at.toward(flight.heading))
+
+  spec dx = flight.heading.dx
+  spec dy = flight.heading.dy
+  spec mirrored = if piano.shape == :lengthwise { (dx, -dy) } else { (-dx, dy) }
+  spec turned = if dx == 0 or dy == 0 { (-dx, -dy) } else { mirrored }
+  claim next.ball is :flying(onward) and (onward.heading.dx, onward.heading.dy) == turned
+
+  no_harm_is_done(rally, move, next)
+}
+
+// The player's shot comes straight back if Mr. Fenn is at its fifth square, and is lost if he
+// isn't.
+pub proof fn the_sleeper_sends_it_back(rally: Rally, move: Move, next: Rally, flight: Flight) {
+  require rally.ball == :flying(flight) and flight.flown == 4 and flight.striker == :player
+  require rally.after(move) == next
+
+  claim if next.deck.has_at(:sleeper, flight.at.toward(flight.heading)) {
+    next.ball is :flying(reply)
+      and reply.striker == :sleeper
+      and (reply.heading.dx, reply.heading.dy) == (-flight.heading.dx, -flight.heading.dy)
+  } else {
+    next.ball is :lost(_)
   }
 }
 
@@ -117,9 +181,22 @@ pub proof fn returns_are_earned(rally: Rally, move: Move, next: Rally, flight: F
   spec ahead = flight.at.toward(flight.heading)
   spec is_home = flight.striker == :sleeper and flight.flown == 4 and next.deck.player == ahead
   claim next.returns == rally.returns + (if is_home { 1 } else { 0 })
+  claim (next.ball is :held) == is_home
+  claim if flight.striker == :sleeper and flight.flown == 4 and not is_home {
+    next.ball is :lost(_)
+  }
+
   claim if next.ball is :flying(onward) and onward.striker != flight.striker {
     flight.flown == 4 and next.deck.has_at(:sleeper, ahead)
   }
+}
+
+// A ball that isn't in the air scores nothing, and only a swing sets it off.
+pub proof fn a_held_ball_waits_for_a_swing(rally: Rally, move: Move, next: Rally) {
+  require rally.ball is not :flying(_) and rally.after(move) == next
+
+  claim rally.ball is :held and next.returns == rally.returns
+  claim (next.ball is :held) == (move is not :swing(_))
 }
 
 // The first of the coming tilts is the one that happens, and the others each move up a place.

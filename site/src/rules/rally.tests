@@ -1,3 +1,4 @@
+import ./ball { Striker }
 import ./plan { read_deck, read_moves, read_roll }
 
 fn start(plan: Str, roll: Str = "-", returns: Int = 1) -> Rally {
@@ -41,6 +42,20 @@ test "the ball clears the sea, a bollard and a trolley, but not the funnel" {
   expect play(start("@~TToZ"), "!e . . . . . . . . .").stage() == :complete
   expect play(start("@CTT~Z"), "!e . . . . . . . . .").stage() == :complete
   expect lost_at(play(start("@FTT.Z"), "!e")) == (1, 0)
+}
+
+test "the ball clears Mr. Fenn, the table, a trolley and a wedge wherever it stays up" {
+  (flown, striker) = (each(0, 1, 3), each(Striker.player, Striker.sleeper))
+  wedged = Deck { ..read_deck("..@"), wedges: [Square { x: 1, y: 0 }] }
+  flight = Flight { at: Square { x: 0, y: 0 }, heading: :e, striker, flown }
+  onward = Flight { ..flight, at: Square { x: 1, y: 0 }, flown: flown + 1 }
+  for deck in [read_deck(".Z@"), read_deck(".TT@"), read_deck(".C@"), read_deck(".@"), wedged] {
+    expect flight.fly(deck) == :flying(onward)
+  }
+}
+
+test "a serve over Mr. Fenn flies on, and finds nobody at its fifth square" {
+  expect lost_at(play(start("@ZTT.."), "!e . . . .")) == (5, 0)
 }
 
 test "the table may arrive on the very turn of the bounce, and no later" {
