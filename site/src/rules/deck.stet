@@ -63,7 +63,7 @@ fn Deck.takes_wheels(self, square: Square) -> Bool {
   @ground_at(square) == :planks and square != @player and not @wedges.has(square)
 }
 
-// Everything is on the planks, and no two things share a square.
+// Everything is on the planks, and nothing shares a square with the player or a piece.
 pub spec fn is_shipshape(deck: Deck) -> Bool {
   deck.ground_at(deck.player) == :planks
     and (every wedge in deck.wedges { deck.ground_at(wedge) == :planks and wedge != deck.player })
@@ -73,6 +73,20 @@ pub spec fn is_shipshape(deck: Deck) -> Bool {
     and (every i, a in deck.pieces {
       every j, b in deck.pieces { i == j or not (a.covers(b.at) or a.covers(b.far_end())) }
     })
+}
+
+pub spec fn has_wedges_apart(deck: Deck) -> Bool {
+  every i, a in deck.wedges {
+    every j, b in deck.wedges { i == j or a != b }
+  }
+}
+
+// The rail, a fitting, the player, a wedge, or a piece other than the one at `index`.
+spec fn is_obstacle(deck: Deck, index: Int, square: Square) -> Bool {
+  deck.ground_at(square) is :sea | :bollard | :funnel
+    or square == deck.player
+    or deck.wedges.has(square)
+    or (any i, other in deck.pieces { i != index and other.covers(square) })
 }
 
 // Whether `after` is the same piece, where it was or straight downhill from there.
@@ -86,6 +100,11 @@ pub spec fn is_downhill_of(after: Piece, before: Piece, downhill: Heading) -> Bo
 
 pub fn Deck.can_roll(self, index: Int, downhill: Heading) -> Bool {
   require 0 <= index < @pieces.size
+
+  spec piece = @pieces[index]
+  claim result
+    != (is_obstacle(self, index, piece.at.toward(downhill))
+      or is_obstacle(self, index, piece.far_end().toward(downhill)))
 
   rolled = @pieces[index].rolled(downhill)
   for i, other in @pieces {

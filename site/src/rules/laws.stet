@@ -1,7 +1,7 @@
 // The game's promises, proved for every deck, roll and move.
 import ./ball { Flight }
 import ./course { Course, course_of }
-import ./deck { Piece, is_downhill_of, is_shipshape }
+import ./deck { Piece, has_wedges_apart, is_downhill_of, is_shipshape }
 import ./grid { Square }
 import ./rally { Move, Rally, deck_after_tilts }
 
@@ -222,4 +222,26 @@ pub proof fn no_harm_is_done(rally: Rally, move: Move, next: Rally) {
 
   claim is_shipshape(next.deck)
   claim next.spare_wedges + next.deck.wedges.size == rally.spare_wedges + rally.deck.wedges.size
+}
+
+// Two wedges never share a square, and nobody sets a wedge that they haven't got.
+pub proof fn wedges_stay_apart(rally: Rally, move: Move, next: Rally) {
+  require has_wedges_apart(rally.deck) and rally.after(move) == next
+
+  claim has_wedges_apart(next.deck)
+  claim if rally.spare_wedges >= 0 { next.spare_wedges >= 0 }
+}
+
+// Only a step moves the player. A wedge stays where it's set, until the player steps on it.
+pub proof fn a_move_does_what_it_says(rally: Rally, move: Move, next: Rally, square: Square) {
+  require rally.after(move) == next
+
+  spec player = rally.deck.player
+  spec was_wedged = rally.deck.wedges.has(square)
+  claim next.deck.player == if move is :step(way) { player.toward(way) } else { player }
+  claim next.deck.wedges.has(square) == match move {
+    :wedge(way) => was_wedged or square == player.toward(way)
+    :step(way) => was_wedged and square != player.toward(way)
+    :wait | :swing(_) => was_wedged
+  }
 }
