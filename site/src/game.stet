@@ -3,6 +3,7 @@ import ./progress
 import ./rules/course { course_of }
 import ./rules/grid { Heading }
 import ./rules/incident { incident_in }
+import ./rules/inspection { starts }
 import ./rules/logbook { Logbook }
 import ./rules/rally { Move, Refusal }
 import ./rules/voyage { crossings }
@@ -28,7 +29,7 @@ pub fn Tool.move(self, way: Heading) -> Move {
 }
 
 pub var index = progress.last_index()
-pub var log = Logbook(crossings[@index].start())
+pub var log = Logbook(starts[@index].rally)
 pub var refusal: Refusal? = none
 var chosen_tool = Tool.step
 pub var aim = Heading.e
@@ -78,7 +79,7 @@ pub fn play(move: Move) {
 
 pub fn sail_to(destination: Int) {
   @index = destination
-  @log = Logbook(@crossing.start())
+  @log = Logbook(starts[destination].rally)
   @playhead = 0.0
   @aim = :e
   settle()

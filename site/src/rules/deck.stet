@@ -75,6 +75,20 @@ pub spec fn is_shipshape(deck: Deck) -> Bool {
     })
 }
 
+// Whether a rally can begin on this deck: it's shipshape, and no wedge has been set.
+pub fn Deck.is_well_stowed(self) -> Bool {
+  claim result == (is_shipshape(self) and @wedges.is_empty())
+
+  for i, piece in @pieces {
+    if not (@takes_wheels(piece.at) and @takes_wheels(piece.far_end())) { return false }
+    for j, other in @pieces {
+      if i != j and (piece.covers(other.at) or piece.covers(other.far_end())) { return false }
+    }
+  }
+
+  @ground_at(@player) == :planks and @wedges.is_empty()
+}
+
 pub spec fn has_wedges_apart(deck: Deck) -> Bool {
   every i, a in deck.wedges {
     every j, b in deck.wedges { i == j or a != b }

@@ -92,13 +92,13 @@ pub proof fn the_sleeper_sends_it_back(rally: Rally, move: Move, next: Rally, fl
 }
 
 // `turns` has the rally after the move, and then after each of some waits.
-spec fn is_move_then_stillness(rally: Rally, move: Move, turns: [Rally]) -> Bool {
+pub spec fn is_move_then_stillness(rally: Rally, move: Move, turns: [Rally]) -> Bool {
   turns.size > 0
     and rally.after(move) == turns[0]
     and (every i in 1..turns.size { turns[i - 1].after(:wait) == turns[i] })
 }
 
-spec fn ball_square(rally: Rally) -> Square {
+pub spec fn ball_square(rally: Rally) -> Square {
   match rally.ball {
     :flying(flight) | :lost(flight) => flight.at
     :held => rally.deck.player
