@@ -136,6 +136,11 @@ fn Deck.next_to_roll(self, downhill: Heading) -> Int? {
   none
 }
 
+// More squares than a piece could roll on any deck, however large.
+spec fn room_downhill(piece: Piece, downhill: Heading) -> Int {
+  max(0, 2 * Size.largest() - piece.at.x * downhill.dx - piece.at.y * downhill.dy)
+}
+
 // Pieces roll a square at a time, so that none can jump over what's in its way.
 pub fn Deck.tilted(take self, downhill: Heading) -> Deck {
   claim identical(result, Deck { ..self, pieces: result.pieces })
@@ -143,9 +148,12 @@ pub fn Deck.tilted(take self, downhill: Heading) -> Deck {
   claim every i, piece in result.pieces { is_downhill_of(piece, @pieces[i], downhill) }
   claim every i in 0..result.pieces.size { not result.can_roll(i, downhill) }
   claim if is_shipshape(self) { is_shipshape(result) }
+  claim terminates
 
   var deck = self
   while deck.next_to_roll(downhill) is some(index) {
+    decreases deck.pieces.sum(piece => room_downhill(piece, downhill))
+
     deck.pieces[index] = deck.pieces[index].rolled(downhill)
   }
 

@@ -2,7 +2,7 @@
 import ./ball { Flight }
 import ./course { Course, course_of }
 import ./deck { Piece, has_wedges_apart, is_downhill_of, is_shipshape }
-import ./grid { Square }
+import ./grid { Heading, Square }
 import ./rally { Move, Rally, deck_after_tilts }
 
 // Whether the ball begins the turn in this flight, because it's in the air or the move strikes it.
@@ -243,5 +243,16 @@ pub proof fn a_move_does_what_it_says(rally: Rally, move: Move, next: Rally, squ
     :wedge(way) => was_wedged or square == player.toward(way)
     :step(way) => was_wedged and square != player.toward(way)
     :wait | :swing(_) => was_wedged
+  }
+}
+
+// A rally that isn't over always has a move. No turn changes the ship, its roll or the goal.
+pub proof fn play_can_go_on(rally: Rally, move: Move, way: Heading) {
+  claim rally.is_over() or rally.refusal(:wait) is none or rally.refusal(:swing(way)) is none
+  claim if rally.after(move) is some(next) {
+    next.deck.ground == rally.deck.ground
+      and next.roll == rally.roll
+      and next.returns_needed == rally.returns_needed
+      and next.turn == rally.turn + 1
   }
 }

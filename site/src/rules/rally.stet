@@ -25,10 +25,16 @@ pub data Rally {
 pub fn Rally.tilt(self, later: Int = 0) -> Tilt { @roll[(@turn + later).floor_mod(@roll.size)] }
 
 pub fn Rally.coming_tilts(self, count: Size) -> List<Tilt> {
+  claim result.size == count
+  claim every later in @roll.size..count { result[later] == result[later - @roll.size] }
+
   List.filled_by(count, later => @tilt(later: later))
 }
 
 pub fn Rally.stage(self) -> Stage {
+  claim (result == :complete) == (@ball is :held and @returns >= @returns_needed)
+  claim (result == :lost) == (@ball is :lost(_))
+
   match @ball {
     :flying(_) => :in_play
     :lost(_) => :lost
