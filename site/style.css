@@ -20,9 +20,6 @@
   --font-size: 17px;
 }
 
-/* Whatever is scrolled to, such as a button with the focus, stops clear of the tilts. */
-html { scroll-padding-top: 104px }
-
 body {
   background: var(--slate) url(/dust.svg);
   color: var(--chalk);
@@ -40,6 +37,9 @@ button {
   font-weight: 400;
   touch-action: manipulation;
 }
+
+/* A button that's scrolled to, as when it gets the focus, stops clear of the tilts. */
+button { scroll-margin-top: 104px }
 
 button:hover:enabled { background: #ffffff12 }
 button:disabled { opacity: 0.4 }

@@ -1,4 +1,4 @@
-import test_tabs { BoundingBox, BrowserTab, css, open_tab, wait }
+import test_tabs { BoundingBox, BrowserTab, css, open_blank_tab, wait }
 import ./helpers { Silence, play, sail_to, status }
 import ./rules/voyage { crossings }
 import ./speaker { Speaker }
@@ -11,8 +11,10 @@ fn Screen.shows(self, box: BoundingBox) -> Bool {
   0.0 <= box.x <= F64(@width) - box.width and 0.0 <= box.y <= F64(@height) - box.height
 }
 
-fn open_on(screen: Screen, crossing: Int) -> BrowserTab {
-  tab = open_tab("/")
+fn open_on(screen: Screen, crossing: Int, has_touch: Bool = false) -> BrowserTab {
+  tab = open_blank_tab()
+  if has_touch { tab.add_touch_screen() }
+  tab.visit("/")
   tab.set_frame_rate(4)
   tab.resize(screen.width, screen.height)
   sail_to(tab, crossing)
@@ -93,13 +95,16 @@ fn expect_tilts_in_view(tab: BrowserTab, screen: Screen) {
     expect i == 0 or arrows[i - 1].x + arrows[i - 1].width <= arrow.x
   }
 
-  // Pointing at a tilt fails if anything is drawn over it.
+  // If anything lay over a tilt, pointing at it would fail, or would have to scroll.
+  slate = tab.bounding_box(css(".slate"))
   for place in [1, 5, 10] {
     tab.point_at(css(".tilts li:nth-child({place})"), 12.0, 30.0)
   }
+
+  expect tab.bounding_box(css(".slate")).y == slate.y
 }
 
-// These are common sizes, and those on either side of each place where the layout changes.
+// These are common sizes, and some at the edges of each layout.
 const windows: List<(Int, Int)> = [
   (320, 480), (375, 553), (390, 844), (500, 620), (620, 621), (621, 700), (768, 1024),
   (568, 320), (800, 600), (800, 681), (860, 700), (861, 700), (1000, 680),
@@ -110,7 +115,7 @@ test "all ten tilts are in view in any window, however it's scrolled" {
   set_time_limit(120s)
   (width, height) = windows[each(0..windows.size)]
   screen = Screen { width, height }
-  tab = open_on(screen, 12)
+  tab = open_on(screen, 12, has_touch: width < 600)
   tab.set_reduced_motion(true)
   expect_tilts_in_view(tab, screen)
   for button in ["Wait", "Undo", "Ask the steward for a hint"] {
