@@ -14,6 +14,10 @@ pub fn course_of(rally: Rally, move: Move) -> Course? {
     course.legs.size > 0 and course.legs[0] == first
   }
 
+  claim if result is some(course) and rally.flight_with(move) is some(first) {
+    every i, flight in course.legs { flight.flown == first.flown + i }
+  }
+
   // Each leg leads to the next, and only the funnel or the fifth square ends them.
   claim if result is some(course) {
     every i, flight in course.legs {
@@ -30,6 +34,7 @@ pub fn course_of(rally: Rally, move: Move) -> Course? {
   var leg = try rally.flight_with(move), legs = List<Flight>()
   while leg.flown < turns_to_bat {
     invariant (legs.first() else leg) == rally.flight_with(move)
+    invariant every i, flight in legs { flight.flown == leg.flown - legs.size + i }
     invariant every i, flight in legs {
       next = flight.onward_over(deck_after_tilts(rally, move, i + 1))
       next == (legs.get(i + 1) else leg)

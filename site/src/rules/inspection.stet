@@ -66,6 +66,10 @@ pub proof fn every_arc_in_play_comes_true(
 
   claim waits < shown.legs.size and laws.ball_square(turns[waits]) == shown.legs[waits].onward().at
 
+  // The cross and the ring are put on the squares numbered 3 and 5.
+  spec behind = if log.now().ball is :flying(flight) { flight.flown } else { 0 }
+  claim shown.square(behind + waits + 1) == laws.ball_square(turns[waits])
+
   play_stays_in_order(start, log, log.turn)
   laws.the_ball_follows_the_course_shown(log.now(), move, shown, turns, waits)
 }
