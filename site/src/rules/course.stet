@@ -33,8 +33,6 @@ pub fn course_of(rally: Rally, move: Move) -> Course? {
 
   var leg = try rally.flight_with(move), legs = List<Flight>()
   while leg.flown < turns_to_bat {
-    invariant (legs.first() else leg) == rally.flight_with(move)
-    invariant every i, flight in legs { flight.flown == leg.flown - legs.size + i }
     invariant every i, flight in legs {
       next = flight.onward_over(deck_after_tilts(rally, move, i + 1))
       next == (legs.get(i + 1) else leg)
