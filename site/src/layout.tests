@@ -109,6 +109,7 @@ const windows: List<(Int, Int)> = [
   (320, 480), (375, 553), (390, 844), (500, 620), (620, 621), (621, 700), (768, 1024),
   (568, 320), (800, 600), (800, 681), (860, 700), (861, 700), (1000, 680),
   (1001, 400), (1024, 600), (1280, 300), (1280, 800), (1920, 1080),
+  (320, 256), (480, 320),
 ]
 
 test "all ten tilts are in view in any window, however it's scrolled" {
