@@ -86,7 +86,7 @@ test "the longest lines under the picture fit a sideways phone" {
   expect_all_in_view(tab, screen)
 }
 
-fn expect_tilts_in_view(tab: BrowserTab, screen: Screen) {
+fn expect_tilts_legible(tab: BrowserTab, screen: Screen) {
   arrows = tab.bounding_boxes(css(".tilts .arrow"))
   expect arrows.size == 10
   for tilt in tab.bounding_boxes(css(".tilts li")) { expect screen.shows(tilt) }
@@ -94,6 +94,10 @@ fn expect_tilts_in_view(tab: BrowserTab, screen: Screen) {
     expect screen.shows(arrow) and arrow.width >= 24.0 and arrow.height >= 24.0
     expect i == 0 or arrows[i - 1].x + arrows[i - 1].width <= arrow.x
   }
+}
+
+fn expect_tilts_in_view(tab: BrowserTab, screen: Screen) {
+  expect_tilts_legible(tab, screen)
 
   // If anything lay over a tilt, pointing at it would fail, or would have to scroll.
   slate = tab.bounding_box(css(".slate"))
@@ -127,6 +131,20 @@ test "all ten tilts are in view in any window, however it's scrolled" {
   for distance in [2000.0, -150.0, -2000.0] {
     tab.scroll_by(css(".tilts"), 0.0, distance)
     expect_tilts_in_view(tab, screen)
+  }
+}
+
+// This knows nothing of where one layout gives way to another.
+test "the tilts and the deck have room to be read, as a window is dragged wider" {
+  set_time_limit(120s)
+  height = each(256, 320, 400, 500, 600, 700, 900)
+  tab = open_on(Screen { width: 320, height }, 12)
+  tab.set_reduced_motion(true)
+  for width in 320..=1100 by 20 {
+    tab.resize(width, height)
+    expect_tilts_legible(tab, Screen { width, height })
+    deck = tab.bounding_box(css(".rails"))
+    expect deck.height >= 6.0 * 18.0 and not tab.overflows_horizontally(css("html"))
   }
 }
 
