@@ -42,8 +42,9 @@ nav { display: flex; flex: none; gap: 6px }
   .hands { width: min(100%, 360px); margin: 8px auto 0 }
 }
 
-/* In a small, wide window, the board stays put at the window's height, and all else is beside it. */
-@media (orientation: landscape) and (max-width: 1000px) and (max-height: 680px) {
+/* In a small, wide window, the board stays put at the window's height, and all else is beside it.
+   Under 568 across, that would leave no room for ten tilts. */
+@media (orientation: landscape) and (568px <= width <= 1000px) and (max-height: 680px) {
   .slate {
     display: grid;
     grid-template:

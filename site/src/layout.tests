@@ -150,7 +150,8 @@ test "the tilts and the deck have room to be read, as a window is dragged wider"
 
 test "a small window that's scrolled to the buttons shows the whole deck under the tilts" {
   set_time_limit(120s)
-  screen = each(Screen { width: 800, height: 600 }, Screen { width: 375, height: 553 })
+  (width, height) = each((800, 600), (375, 553), (320, 480), (560, 500), (620, 621))
+  screen = Screen { width, height }
   tab = open_on(screen, 12)
   buttons = tab.bounding_box(css(".controls"))
   tab.scroll_by(css(".tilts"), 0.0, (buttons.y + buttons.height - F64(screen.height)).ceil())

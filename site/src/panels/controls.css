@@ -15,15 +15,15 @@
 .wipes { grid-column: 1 / -1; display: flex; gap: 6px }
 .wipes button { flex: auto }
 
-/* On a short upright phone, the buttons give up a row, so that the deck fits under the tilts. */
-@media (orientation: portrait) and (max-height: 680px) {
+/* In a short, narrow window, the buttons give up a row, so that the deck fits under the tilts. */
+@media (orientation: portrait) and (max-height: 680px), (orientation: landscape) and (width < 568px) {
   .controls { grid-template-columns: 1fr auto 1fr; gap: 6px }
   .wipes { grid-column: auto; display: grid; grid-auto-rows: 46px }
   .tools button, .wipes button { padding: 0; font-size: 1rem; line-height: 1.1; white-space: normal }
 }
 
 /* A small window that's wider than it's tall, such as a sideways phone. */
-@media (orientation: landscape) and (max-width: 1000px) and (max-height: 680px) {
+@media (orientation: landscape) and (568px <= width <= 1000px) and (max-height: 680px) {
   .controls, .tools, .pad, .wipes { gap: 4px }
   .tools, .pad { grid-auto-rows: 44px }
   .pad { grid-template-columns: repeat(3, 44px) }

@@ -17,7 +17,7 @@ dd { margin: 0; font-size: 1.35rem; line-height: 1.1 }
 }
 
 /* In a small, wide window these take rows of the slate, so the story can follow the buttons. */
-@media (orientation: landscape) and (max-width: 1000px) and (max-height: 680px) {
+@media (orientation: landscape) and (568px <= width <= 1000px) and (max-height: 680px) {
   .crossing { display: contents }
   .number-of { grid-area: number; font-size: 0.85rem; line-height: 1 }
   h2 { grid-area: name; font-size: 1.2rem }

@@ -18,7 +18,7 @@
 }
 
 /* A small window that's wider than it's tall, such as a sideways phone. */
-@media (orientation: landscape) and (max-width: 1000px) and (max-height: 680px) {
+@media (orientation: landscape) and (568px <= width <= 1000px) and (max-height: 680px) {
   .report { flex-wrap: nowrap; gap: 8px; min-height: 40px; padding: 0; line-height: 1.15 }
   p, [role="status"] { font-size: 0.92rem }
   button { flex: none; max-width: 8em; min-height: 40px; padding-block: 0; font-size: 0.92rem; white-space: normal }

@@ -55,7 +55,7 @@ li :global(.arrow) { width: 36px; height: 36px; stroke-width: 4.5 }
 }
 
 /* A small window that's wider than it's tall, such as a sideways phone. */
-@media (orientation: landscape) and (max-width: 1000px) and (max-height: 680px) {
+@media (orientation: landscape) and (568px <= width <= 1000px) and (max-height: 680px) {
   .tilts { position: static; display: flex; gap: 6px; background: none; box-shadow: none }
   h2 { width: min-content; margin-top: 12px; font-size: 0.75rem; text-align: right }
   ol { height: 60px }

@@ -32,15 +32,21 @@ svg { position: absolute; inset: 0; width: 100%; height: 100%; overflow: visible
   animation: appear 1s;
 }
 
-/* On a phone, the tips of the ship are cropped to leave more room for the deck. */
+/* On a phone, the tips of the ship are cropped to leave more room for the deck.
+   In a short window the picture shrinks, to leave room for the tilts and the buttons. */
 @media (max-width: 620px) {
-  .scene { aspect-ratio: 1150 / 900 }
+  .scene { width: min(100%, max(240px, (100dvh - 290px) * 1150 / 900)); aspect-ratio: 1150 / 900 }
   svg { left: -5%; width: 120%; max-width: none }
   svg.chalk { stroke-width: 4.5 }
 }
 
+/* Here it has shrunk enough for the bow to show. */
+@media (orientation: landscape) and (340px <= width < 568px) {
+  .scene { overflow-clip-margin: 44px }
+}
+
 /* In a small, wide window, it has the height that the tilts and the words leave. */
-@media (orientation: landscape) and (max-width: 1000px) and (max-height: 680px) {
+@media (orientation: landscape) and (568px <= width <= 1000px) and (max-height: 680px) {
   .scene { width: auto; max-width: 100%; height: 100%; aspect-ratio: 1150 / 750 }
   svg { left: 0; width: 100% }
   svg.chalk { stroke-width: 4.5 }
