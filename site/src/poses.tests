@@ -1,0 +1,20 @@
+// Poses the page for test/pixels.py, since a page test can't read its own screenshots.
+import test_tabs { BrowserTab, css, open_tab }
+import ./helpers { play, sail_to }
+
+pub fn open_at(width: Int, height: Int, crossing: Int, moves: Str) -> BrowserTab {
+  tab = open_tab("/")
+  tab.set_frame_rate(4)
+  tab.set_reduced_motion(true)
+  tab.resize(width, height)
+  sail_to(tab, crossing)
+  play(tab, moves)
+  tab
+}
+
+// Saves a screenshot, and says where each match is in it, as in "<name x y width height>".
+pub fn photograph(tab: BrowserTab, name: Str, selector: Str) -> Text {
+  tab.screenshot(name)
+  boxes = tab.bounding_boxes(css(selector))
+  boxes.map(box => "<{name} {box.x} {box.y} {box.width} {box.height}>").join("")
+}
