@@ -1,25 +1,35 @@
 #!/usr/bin/env python3
 """Reads screenshots, to catch what's in its place but can't be seen."""
-import functools
+import itertools
 import json
+import os
 import re
 import struct
 import subprocess
 import unittest
 import zlib
 
+SMALL_PHONES = ["320, 480", "568, 320"]
+
 
 def photograph(*poses):
-    """Runs lines of Stet in poses.tests, and gives a picture's name and a box for each match."""
+    """Runs lines of Stet in poses.tests, and gives each match's picture's name and its pixels."""
     command = ["stet", "eval", "site/src/poses.tests", "--json", "--for", "10m", *poses]
-    report = json.loads(subprocess.run(command, stdout=subprocess.PIPE, check=True).stdout)
+    run = subprocess.run(command, capture_output=True, text=True)
+    assert run.returncode == 0, run.stdout + run.stderr
+    report = json.loads(run.stdout)
     assert len(report["lines"]) == len(poses), report
     for line in report["lines"]:
         [case] = line["cases"]
         matches = re.findall(r"<([\w-]+) ([-\d. ]+)>", "".join(case["results"]))
         assert case["ending"] == "finished" and matches, line
-        for name, box in matches:
-            yield name, [float(number) for number in box.split()]
+        for name, group in itertools.groupby(matches, key=lambda match: match[0]):
+            boxes = [[round(float(number)) for number in box.split()] for _, box in group]
+            right, bottom = max(x + w for x, _, w, _ in boxes), max(y + h for _, y, _, h in boxes)
+            rows = read_png(name, right, bottom)
+            for x, y, width, height in boxes:
+                assert x >= 0 and y >= 0, f"a match is outside {name}"
+                yield name, [row[x : x + width] for row in rows[y : y + height]]
 
 
 def paeth(left, up, corner):
@@ -27,12 +37,12 @@ def paeth(left, up, corner):
     return min(left, up, corner, key=lambda byte: abs(guess - byte))
 
 
-@functools.lru_cache(maxsize=1)
-def read_png(name):
-    """Gives the rows of a screenshot, each a list of (red, green, blue)."""
+def read_png(name, right, bottom):
+    """Gives the top left of a screenshot, as rows of (red, green, blue)."""
     with open(f"tmp/screenshots/{name}.png", "rb") as file:
         png = file.read()
     width, height, depth, colors = struct.unpack_from(">IIBB", png, 16)
+    assert right <= width and bottom <= height, f"a match is outside {name}"
     step = {(8, 2): 3, (8, 6): 4}[depth, colors]
     at, packed = 8, b""
     while at < len(png):
@@ -44,8 +54,8 @@ def read_png(name):
     # Each row begins with the number of its filter. A blank pixel on the left saves a special case.
     data, stride = zlib.decompress(packed), 1 + width * step
     rows, above = [], bytes(step + width * step)
-    for start in range(0, height * stride, stride):
-        method, row = data[start], bytearray(step) + data[start + 1 : start + stride]
+    for start in range(0, bottom * stride, stride):
+        method, row = data[start], bytearray(step) + data[start + 1 : start + 1 + right * step]
         for i in range(step, len(row)):
             left, up = row[i - step], above[i]
             if method == 4:
@@ -58,24 +68,24 @@ def read_png(name):
     return rows
 
 
-def pixel(name, x, y):
-    assert x >= 0 and y >= 0, f"({x}, {y}) is outside {name}"
-    return read_png(name)[int(y)][int(x)]
+def has_white(rows):
+    """Only the ball and its arc are whiter than chalk."""
+    return any(min(pixel) >= 250 for row in rows for pixel in row)
 
 
 class Pixels(unittest.TestCase):
-    def expect_white_balls(self, *poses):
-        hidden = [
-            name
-            for name, (x, y, width, height) in photograph(*poses)
-            if min(pixel(name, x + width / 2, y + height / 2)) < 250
-        ]
-        self.assertEqual(hidden, [])
+    def expect_all(self, check, *poses):
+        self.assertEqual([name for name, rows in photograph(*poses) if not check(rows)], [])
 
     def test_the_ball_shows_as_it_passes_a_mumble(self):
-        self.expect_white_balls(
-            'photograph(open_at(375, 667, 15, "w w n n !w s +w n"), "mumble", ".ball")'
-        )
+        pose = 'photograph(open_at(375, 667, 15, "w w n n !w s +w n"), "mumble", ".ball")'
+        self.expect_all(has_white, pose)
+
+    def test_the_ball_shows_on_every_turn(self):
+        # Port Reveille's rally runs along the top rail. slow/pixels.sh asks for every crossing.
+        crossings = os.environ.get("CROSSINGS", "15").split()
+        poses = [f"follow_the_ball({size}, {n})" for n in crossings for size in SMALL_PHONES]
+        self.expect_all(has_white, *poses)
 
 
 unittest.main()

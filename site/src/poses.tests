@@ -1,6 +1,7 @@
 // Poses the page for test/pixels.py, since a page test can't read its own screenshots.
 import test_tabs { BrowserTab, css, open_tab }
 import ./helpers { play, sail_to }
+import ./rules/voyage { crossings }
 
 pub fn open_at(width: Int, height: Int, crossing: Int, moves: Str) -> BrowserTab {
   tab = open_tab("/")
@@ -17,4 +18,16 @@ pub fn photograph(tab: BrowserTab, name: Str, selector: Str) -> Text {
   tab.screenshot(name)
   boxes = tab.bounding_boxes(css(selector))
   boxes.map(box => "<{name} {box.x} {box.y} {box.width} {box.height}>").join("")
+}
+
+// Photographs the ball after each move of a crossing's solution.
+pub fn follow_the_ball(width: Int, height: Int, crossing: Int) -> Text {
+  tab = open_at(width, height, crossing, "")
+  var photographs = ""
+  for turn, move in crossings[crossing - 1].solution.words().list() {
+    play(tab, move)
+    photographs += photograph(tab, "ball-{width}-{crossing}-{turn + 1}", ".ball")
+  }
+
+  photographs
 }
