@@ -16,6 +16,9 @@ svg { position: absolute; inset: 0; width: 100%; height: 100%; overflow: visible
 .sea { animation: drift 5s ease-in-out infinite alternate }
 .of-wedge { animation: appear 0.25s }
 
+/* The mumble's dark patch may hide the waves, but not the ship or the ball. */
+svg:not(.sea) { z-index: 1 }
+
 .mumble {
   position: absolute;
   top: 1.5%;
