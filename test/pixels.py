@@ -73,6 +73,15 @@ def has_white(rows):
     return any(min(pixel) >= 250 for row in rows for pixel in row)
 
 
+def has_a_mark(rows):
+    """Whether something stands out in the middle, clear of any border."""
+    def middle(items):
+        return items[len(items) // 5 : len(items) - len(items) // 5]
+
+    brightness = [sum(pixel) / 3 for row in middle(rows) for pixel in middle(row)]
+    return max(brightness) - min(brightness) >= 50
+
+
 class Pixels(unittest.TestCase):
     def expect_all(self, check, *poses):
         self.assertEqual([name for name, rows in photograph(*poses) if not check(rows)], [])
@@ -86,6 +95,10 @@ class Pixels(unittest.TestCase):
         crossings = os.environ.get("CROSSINGS", "15").split()
         poses = [f"follow_the_ball({size}, {n})" for n in crossings for size in SMALL_PHONES]
         self.expect_all(has_white, *poses)
+
+    def test_a_failed_save_shows_how_to_dismiss_it(self):
+        pose = 'photograph(open_with_a_failed_save(), "notice", "[role=alert] button")'
+        self.expect_all(has_a_mark, pose)
 
 
 unittest.main()

@@ -31,3 +31,11 @@ pub fn follow_the_ball(width: Int, height: Int, crossing: Int) -> Text {
 
   photographs
 }
+
+// Stet draws this notice itself, outside the slate.
+pub fn open_with_a_failed_save() -> BrowserTab {
+  tab = open_at(1280, 800, 1, "")
+  tab.set_storage_full(true)
+  tab.click("Mute")
+  tab
+}
