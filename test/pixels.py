@@ -100,5 +100,22 @@ class Pixels(unittest.TestCase):
         pose = 'photograph(open_with_a_failed_save(), "notice", "[role=alert] button")'
         self.expect_all(has_a_mark, pose)
 
+    def test_every_button_that_can_be_used_shows(self):
+        buttons = "button:enabled:not(.refused)"
+        self.expect_all(
+            has_a_mark,
+            f'photograph(open_with_a_failed_save(), "buttons", "{buttons}")',
+            f'photograph(open_sheet("Chart"), "chart", "dialog {buttons}")',
+            f'photograph(open_sheet("How to play"), "help", "dialog {buttons}")',
+        )
+
+    def test_the_tilts_and_the_pieces_show_in_each_layout(self):
+        board = ".tilts .arrow, .piece, .report p"
+        poses = [
+            f'photograph(open_at({size}, 15, "w w n n !w s +w"), "board-{i}", "{board}")'
+            for i, size in enumerate(SMALL_PHONES + ["768, 1024", "1280, 800"])
+        ]
+        self.expect_all(has_a_mark, *poses)
+
 
 unittest.main()

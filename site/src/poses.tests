@@ -39,3 +39,9 @@ pub fn open_with_a_failed_save() -> BrowserTab {
   tab.click("Mute")
   tab
 }
+
+pub fn open_sheet(button: Str) -> BrowserTab {
+  tab = open_at(1280, 800, 1, "")
+  tab.click(button)
+  tab
+}
