@@ -50,6 +50,9 @@ button[aria-pressed="true"], button.bright {
   color: var(--yellow);
 }
 
+/* Stet's own notices aren't on the slate, so chalk wouldn't show on them. */
+#notices button { border-color: currentColor; color: inherit }
+
 dialog.broad {
   width: min(900px, 100vw - 20px);
   max-width: none;
