@@ -79,7 +79,7 @@ def has_a_mark(rows):
         return items[len(items) // 5 : len(items) - len(items) // 5]
 
     brightness = [sum(pixel) / 3 for row in middle(rows) for pixel in middle(row)]
-    return max(brightness) - min(brightness) >= 50
+    return max(brightness) - min(brightness) >= 65
 
 
 class Pixels(unittest.TestCase):
@@ -110,10 +110,11 @@ class Pixels(unittest.TestCase):
         )
 
     def test_the_tilts_and_the_pieces_show_in_each_layout(self):
+        # At the start there are no smears or marks, which could pass for a piece.
         board = ".tilts .arrow, .piece, .report p"
         poses = [
-            f'photograph(open_at({size}, 15, "w w n n !w s +w"), "board-{i}", "{board}")'
-            for i, size in enumerate(SMALL_PHONES + ["768, 1024", "1280, 800"])
+            f'photograph(open_at({size}, 15, ""), "board-{i}", "{board}")'
+            for i, size in enumerate(["375, 667", "568, 320", "768, 1024", "1280, 800"])
         ]
         self.expect_all(has_a_mark, *poses)
 
