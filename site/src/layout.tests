@@ -171,3 +171,12 @@ test "a small window that's scrolled to the buttons shows the whole deck under t
   expect status(tab).starts_with("Rally complete")
   expect_tilts_in_view(tab, screen)
 }
+
+test "Mr. Fenn's last words fit a small phone" {
+  set_time_limit(120s)
+  screen = Screen { width: 320, height: 568 }
+  tab = open_on(screen, 15)
+  tab.set_reduced_motion(true)
+  play(tab, crossings[14].solution)
+  expect screen.shows(tab.bounding_box(css(".mumble")))
+}
