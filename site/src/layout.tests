@@ -180,3 +180,16 @@ test "Mr. Fenn's last words fit a small phone" {
   play(tab, crossings[14].solution)
   expect screen.shows(tab.bounding_box(css(".mumble")))
 }
+
+test "all that Mr. Fenn says on the voyage fits the smallest picture" {
+  set_time_limit(120s)
+  index = each(0..crossings.size)
+  tab = open_on(Screen { width: 320, height: 480 }, index + 1)
+  tab.set_reduced_motion(true)
+  for move in crossings[index].solution.words() {
+    play(tab, move)
+    (said, scene) = (tab.bounding_box(css(".mumble")), tab.bounding_box(css(".scene")))
+    expect scene.x <= said.x and said.x + said.width <= scene.x + scene.width
+    expect not tab.overflows_horizontally(css(".mumble"))
+  }
+}
