@@ -4,6 +4,7 @@
   width: min(100%, max(560px, (100dvh - 255px) * 1150 / 750));
   aspect-ratio: 1150 / 750;
   margin-inline: auto;
+  container-type: inline-size;
   overflow: clip;
   overflow-clip-margin: 10px;
   perspective: 130vw;
@@ -19,17 +20,20 @@ svg { position: absolute; inset: 0; width: 100%; height: 100%; overflow: visible
 /* The mumble's dark patch may hide the waves, but not the ship or the ball. */
 svg:not(.sea) { z-index: 1 }
 
+/* A line that's too long for the picture is written smaller. In a wide font, it may also wrap. */
 .mumble {
+  --full-size: clamp(0.85rem, 2.2vw, 1.3rem);
   position: absolute;
   top: 1.5%;
+  width: max-content;
+  max-width: 100%;
   padding-inline: 10px;
   border-radius: 50%;
   background: #232d31e0;
   box-shadow: 0 0 14px 12px #232d31e0;
-  font-size: clamp(0.85rem, 2.2vw, 1.3rem);
+  font-size: min(var(--full-size), 210cqw / var(--letters));
   font-style: italic;
   line-height: 1.1;
-  white-space: nowrap;
   pointer-events: none;
   transition: left 0.8s, translate 0.8s;
   animation: appear 1s;
@@ -53,7 +57,7 @@ svg:not(.sea) { z-index: 1 }
   .scene { width: auto; max-width: 100%; height: 100%; aspect-ratio: 1150 / 750 }
   svg { left: 0; width: 100% }
   svg.chalk { stroke-width: 4.5 }
-  .mumble { top: 0; box-shadow: 0 0 6px 4px #232d31e0; font-size: 0.85rem }
+  .mumble { top: 0; box-shadow: 0 0 6px 4px #232d31e0; --full-size: 0.85rem }
 }
 
 @keyframes drift {

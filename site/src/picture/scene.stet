@@ -106,6 +106,7 @@ view Mumble() {
   <p
     class="mumble of-sleeper"
     key={@said}
+    style.--letters="{@said.char_count()}"
     style.left="{@percent}%"
     style.translate="{-@percent}% 0"
   >
