@@ -56,3 +56,11 @@ test "Space sails on, but only once the finish has been seen" {
   press_all(tab, "up")
   expect is_at(tab, ".piece.of-player", 3, 3)
 }
+
+test "one Enter too many on Wait doesn't sail past the finish" {
+  tab = open_tab("/")
+  press_all(tab, "s space")
+  tab.focus("Wait")
+  press_all(tab, "enter ".repeat(10))
+  expect status(tab).starts_with("Rally complete in 10 turns.")
+}
