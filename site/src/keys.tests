@@ -1,5 +1,6 @@
 import test_tabs { BrowserTab, css, open_tab, wait }
-import ./helpers { Silence, is_at, score, status }
+import ./helpers { Silence, is_at, play, sail_to, score, status }
+import ./rules/voyage { crossings }
 import ./speaker { Speaker }
 
 with test_tabs, Speaker = Silence {}
@@ -63,4 +64,21 @@ test "one Enter too many on Wait doesn't sail past the finish" {
   tab.focus("Wait")
   press_all(tab, "enter ".repeat(10))
   expect status(tab).starts_with("Rally complete in 10 turns.")
+}
+
+test "however a rally is finished, no key leaves it until the finish has been seen" {
+  set_time_limit(120s)
+  (number, button, key) = (each(1, 15), each("Wait", "Redo", "Do that"), each("enter", "space"))
+  tab = open_tab("/")
+  tab.set_frame_rate(4)
+  sail_to(tab, number)
+  if number > 1 { tab.click("Ask the steward for a hint") }
+  tab.click("Show me, move by move")
+  play(tab, crossings[number - 1].solution)
+  press_all(tab, "z")
+  tab.press_in(button, "enter")
+  press_all(tab, "{key} {key} {key}")
+  expect tab.count(css(".bunting")) == 1 and tab.count(css("dialog")) == 0
+  press_all(tab, key)
+  expect tab.is_visible(if number == 1 { "Crossing 2 of 15" } else { "Close" })
 }
