@@ -19,12 +19,19 @@ pub view Status(on.open_chart) {
         {words.for_rally(game.rally, considered: game.considered)}
       }
     </p>
+    // These take the focus only once the finish has been seen, so a key too many can't skip it.
     if game.rally.stage() == :complete {
       if game.index + 1 < crossings.size {
-        <button class="bright" autofocus on.click={game.sail_to(game.index + 1)}>"Sail on"</button>
+        <button
+          class="bright"
+          autofocus={game.is_celebrating}
+          on.click={game.sail_to(game.index + 1)}
+        >
+          "Sail on"
+        </button>
       } else {
         <p>"The anchor rattles down, and the voyage is over."</p>
-        <button class="bright" autofocus on.click={on.open_chart()}>
+        <button class="bright" autofocus={game.is_celebrating} on.click={on.open_chart()}>
           "Look back at the chart"
         </button>
       }
