@@ -82,3 +82,11 @@ test "however a rally is finished, no key leaves it until the finish has been se
   press_all(tab, key)
   expect tab.is_visible(if number == 1 { "Crossing 2 of 15" } else { "Close" })
 }
+
+test "Space presses Redo once it's been tabbed to, and wipes nothing" {
+  tab = open_tab("/")
+  press_all(tab, "up right right z z")
+  tab.focus("Undo")
+  press_all(tab, "tab space")
+  expect is_at(tab, ".piece.of-player", 2, 1) and tab.is_enabled("Redo")
+}
