@@ -90,3 +90,40 @@ test "Space presses Redo once it's been tabbed to, and wipes nothing" {
   press_all(tab, "tab space")
   expect is_at(tab, ".piece.of-player", 2, 1) and tab.is_enabled("Redo")
 }
+
+// With a turn to undo and one to redo, there are fifteen buttons.
+test "on any button that's been tabbed to, Space does what Enter does" {
+  set_time_limit(120s)
+  route = "tab ".repeat(each(1..=15)) + each("", "tab shift+tab ")
+  var screens = List<Text>()
+  for key in ["enter", "space"] {
+    tab = open_tab("/", browser: key)
+    tab.set_frame_rate(4)
+    press_all(tab, "up right z {route}{key}")
+    screens.push(tab.screen())
+  }
+
+  expect screens[0] == screens[1]
+}
+
+test "after Tab, Space waits again once the player has gone back to the game" {
+  (tab, way_back) = (open_tab("/"), each("a key", "a click", "the chart", "the steward"))
+  play(tab, ". . .")
+  tab.focus("Step down")
+  tab.press("tab")
+  expect tab.is_focused("Undo")
+  match way_back {
+    "a key" => tab.press("z")
+    "a click" => tab.click("Undo")
+    "the chart" => {
+      tab.press("space")
+      tab.press_in("How to play", "tab")
+      press_all(tab, "space escape")
+    }
+    else => press_all(tab, "space tab tab tab space")
+  }
+
+  expect score(tab)[2] == "2"
+  press_all(tab, "space space")
+  expect score(tab)[2] == "4"
+}
