@@ -20,7 +20,13 @@ type Sheet = chart | help
 view Page() {
   var sheet: Sheet? = none
 
-  <main class="dark slate" on.keydown={keys.press(event)}>
+  <main
+    class="dark slate"
+    on.keydown={keys.press(event)}
+    on.keyup={keys.release(event)}
+    on.focusin={keys.forget_tab()}
+    on.pointerdown={keys.forget_tab()}
+  >
     <header>
       <h1><Lettering text="Rally with a Sleeping Passenger"/></h1>
       <nav>

@@ -29,10 +29,23 @@ const unlisted: List<Command<Order>> = [
 
 var listener = shortcuts.Listener()
 
+// Space presses a button that Tab has led to, but not one that a click has left with the focus.
+var has_tabbed = false
+
+// Tab is heard as it comes up, which is after the focus has moved.
+pub fn release(event: KeyEvent) {
+  if event.key == "Tab" and not (event.alt or event.ctrl or event.meta) { @has_tabbed = true }
+}
+
+pub fn forget_tab() { @has_tabbed = false }
+
 pub fn press(event: KeyEvent) {
+  if event.key == " " and @has_tabbed { return }
+
   // Once the bunting is up, a fresh press of Space is left to the button that sails on.
   if event.key == " " and not event.repeat and game.is_celebrating { return }
   order = @listener.press(event, commands + unlisted) else return
+  forget_tab()
 
   // A key that's held down goes at the ship's pace.
   if event.repeat and not game.is_still { return }
