@@ -112,6 +112,42 @@ pub spec fn is_downhill_of(after: Piece, before: Piece, downhill: Heading) -> Bo
     and dx * downhill.dx + dy * downhill.dy >= 0
 }
 
+// Whether a piece that went straight from one place to the other was ever on this square.
+spec fn is_on_the_way(square: Square, before: Piece, after: Piece) -> Bool {
+  (left, right) = (min(before.at.x, after.at.x), max(before.at.x, after.at.x))
+  (top, bottom) = (min(before.at.y, after.at.y), max(before.at.y, after.at.y))
+  left <= square.x < right + before.shape.width and top <= square.y < bottom + before.shape.height
+}
+
+// Whether `piece` is in the lane that `other` rolls along, and further down it.
+spec fn is_ahead_of(piece: Piece, other: Piece, downhill: Heading) -> Bool {
+  (dx, dy) = (piece.at.x - other.at.x, piece.at.y - other.at.y)
+  shares_a_row = -piece.shape.height < dy < other.shape.height
+  shares_a_column = -piece.shape.width < dx < other.shape.width
+  match downhill {
+    :n => shares_a_column and dy < 0
+    :s => shares_a_column and dy > 0
+    :w => shares_a_row and dx < 0
+    :e => shares_a_row and dx > 0
+    else => false
+  }
+}
+
+// No piece has gone over the sea, a fitting, a wedge or the player, or got past another piece.
+pub spec fn has_jumped_nothing(deck: Deck, before: [Piece], downhill: Heading) -> Bool {
+  deck.pieces.size == before.size
+    and (every i, piece in deck.pieces {
+      every square: Square {
+        if is_on_the_way(square, before[i], piece) { deck.takes_wheels(square) }
+      }
+    })
+    and (every i, piece in deck.pieces {
+      every j, other in deck.pieces {
+        if is_ahead_of(before[i], before[j], downhill) { is_ahead_of(piece, other, downhill) }
+      }
+    })
+}
+
 pub fn Deck.can_roll(self, index: Int, downhill: Heading) -> Bool {
   require 0 <= index < @pieces.size
 
@@ -148,6 +184,10 @@ pub fn Deck.tilted(take self, downhill: Heading) -> Deck {
   claim every i, piece in result.pieces { is_downhill_of(piece, @pieces[i], downhill) }
   claim every i in 0..result.pieces.size { not result.can_roll(i, downhill) }
   claim if is_shipshape(self) { is_shipshape(result) }
+  claim if is_shipshape(self) and not downhill.is_diagonal() {
+    has_jumped_nothing(result, @pieces, downhill)
+  }
+
   claim terminates
 
   var deck = self

@@ -1,7 +1,7 @@
 // The game's promises, proved for every deck, roll and move.
 import ./ball { Flight }
 import ./course { Course, course_of }
-import ./deck { Piece, has_wedges_apart, is_downhill_of, is_shipshape }
+import ./deck { Piece, has_jumped_nothing, has_wedges_apart, is_downhill_of, is_shipshape }
 import ./grid { Heading, Square }
 import ./rally { Move, Rally, deck_after_tilts }
 
@@ -214,6 +214,14 @@ pub proof fn the_forecast_comes_true(rally: Rally, move: Move, next: Rally, coun
       is_downhill_of(piece, rally.deck.pieces[i], downhill) and not next.deck.can_roll(i, downhill)
     }
   }
+}
+
+// A piece stops at the first thing that it meets, even a wedge that has only just been set.
+pub proof fn nothing_is_jumped(rally: Rally, move: Move, next: Rally, downhill: Heading) {
+  require is_shipshape(rally.deck) and rally.after(move) == next
+  require rally.tilt().downhill == downhill
+
+  claim has_jumped_nothing(next.deck, rally.deck.pieces, downhill)
 }
 
 // Nobody goes overboard or is run over, and no wedge goes missing.
