@@ -63,18 +63,29 @@ pub fn point_at(move: Move?) {
 pub fn look_ahead(tilts: Size) { @tilts_ahead = tilts }
 
 pub fn play(move: Move) {
+  if not take_turn(move) { return }
+  sound.start_of_turn(move)
+  if @rally.stage() == :complete { progress.record_rally(@crossing.name, @rally.turn) }
+}
+
+// Returns false if the move is refused. It calls no port, since a proof forgets the vars at one.
+fn take_turn(move: Move) -> Bool {
+  claim result == ((old @log).now().refusal(move) is none)
+  claim if result { @log.turn == old @log.turn + 1 } else { identical(@log, old @log) }
+  claim if result { (old @log).now().after(move) == @log.now() }
+  claim every earlier in 0..=old @log.turn { @log.pages[earlier] == (old @log.pages)[earlier] }
+
   if not @log.play(move) {
     @refusal = @rally.refusal(move)
-    return
+    return false
   }
 
-  sound.start_of_turn(move)
   if move is :swing(way) { @aim = way }
 
   // The picture may still have been rewinding through turns that this move has replaced.
   @playhead = min(@playhead, F64(@log.turn - 1))
   settle()
-  if @rally.stage() == :complete { progress.record_rally(@crossing.name, @rally.turn) }
+  true
 }
 
 pub fn sail_to(destination: Int) {
