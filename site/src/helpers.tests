@@ -37,3 +37,20 @@ pub fn sail_to(tab: BrowserTab, number: Int) {
   tab.click("Chart")
   tab.click(css("dialog li:nth-child({number}) button"))
 }
+
+// The picture, in words.
+pub fn deck_shown(tab: BrowserTab) -> Text {
+  tab.attribute(css(".scene [role=img]"), "aria-label") else panic("there's no picture")
+}
+
+// Presses a button until it's disabled, and says how many presses that took.
+pub fn exhaust(tab: BrowserTab, button: Str) -> Int {
+  var presses = 0
+  while tab.is_enabled(button) {
+    tab.click(button)
+    presses += 1
+  }
+
+  wait(3s)
+  presses
+}
