@@ -11,6 +11,7 @@ import ./panels/tilts { Tilts }
 import ./picture/lettering { Lettering }
 import ./picture/scene { Scene }
 import ./progress
+import ./rallies
 import ./speaker { Speaker, WebAudio }
 
 with Speaker = WebAudio {}
@@ -43,7 +44,15 @@ view Page() {
       <Scene key={game.index}/>
       <Status on.open_chart={@sheet = :chart}/>
     </div>
-    <div class="hands"><Controls/><Steward key={game.index}/></div>
+    <div class="hands">
+      <Controls/>
+      <Steward key={game.index}/>
+      if not rallies.are_all_saved {
+        <p class="of-trolley" role="alert">
+          "This browser won't save, so your rallies last until the page is closed or reloaded."
+        </p>
+      }
+    </div>
     if @sheet == :chart { <Chart on.close={@sheet = none}/> }
     if @sheet == :help { <Help on.close={@sheet = none}/> }
   </main>

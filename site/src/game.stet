@@ -1,5 +1,6 @@
 // The crossing that's being played, and the move that the player is making up their mind about.
 import ./progress
+import ./rallies
 import ./rules/course { course_of }
 import ./rules/grid { Heading }
 import ./rules/incident { incident_in }
@@ -29,17 +30,17 @@ pub fn Tool.move(self, way: Heading) -> Move {
 }
 
 pub var index = progress.last_index()
-pub var log = Logbook(starts[@index].rally)
+pub var log = kept_log(@index)
 pub var refusal: Refusal? = none
 var chosen_tool = Tool.step
-pub var aim = Heading.e
+pub var aim = last_aim(@log)
 var pointed_move: Move? = none
 
 // How many of the coming tilts the ghosts on deck look through.
 pub var tilts_ahead: Size = 1
 
 // The turn that the picture has reached. It follows the logbook, and never holds up a move.
-pub var playhead = 0.0
+pub var playhead = F64(@log.turn)
 
 pub live crossing = crossings[@index]
 pub live rally = @log.now()
@@ -56,6 +57,19 @@ pub live open_moves = (Heading.all.map(way => @tool.move(way)) + [Move.wait]).fi
   move => @rally.refusal(move) is none
 )
 
+fn kept_log(at: Int) -> Logbook { rallies.reopen(crossings[at].name, starts[at].rally) }
+
+fn keep_log() { rallies.keep(@crossing.name, @log) }
+
+// The bat stays aimed the way that it was last swung.
+fn last_aim(kept: Logbook) -> Heading {
+  for move in reverse kept.moves[..kept.turn] {
+    if move is :swing(way) { return way }
+  }
+
+  :e
+}
+
 pub fn point_at(move: Move?) {
   if move is some(:swing(way)) { @aim = way } else { @pointed_move = move }
 }
@@ -64,6 +78,7 @@ pub fn look_ahead(tilts: Size) { @tilts_ahead = tilts }
 
 pub fn play(move: Move) {
   if not take_turn(move) { return }
+  keep_log()
   sound.start_of_turn(move)
   if @rally.stage() == :complete { progress.record_rally(@crossing.name, @rally.turn) }
 }
@@ -90,9 +105,9 @@ fn take_turn(move: Move) -> Bool {
 
 pub fn sail_to(destination: Int) {
   @index = destination
-  @log = Logbook(starts[destination].rally)
-  @playhead = 0.0
-  @aim = :e
+  @log = kept_log(destination)
+  @playhead = F64(@log.turn)
+  @aim = last_aim(@log)
   settle()
   progress.record_visit(@crossing.name)
 }
@@ -101,8 +116,12 @@ pub fn turn_to(turn: Int) {
   claim @log.pages == old @log.pages
   claim if 0 <= turn < @log.pages.size { @log.turn == turn }
 
+  before = @log.turn
   @log.turn_to(turn)
   settle()
+
+  // An undo with nothing to undo mustn't replace what another tab has saved.
+  if @log.turn != before { keep_log() }
 }
 
 pub fn undo() {

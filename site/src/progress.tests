@@ -35,6 +35,7 @@ test "the chart keeps the best of several rallies, and stars only the shortest" 
     expect tab.texts(css(".best"))[..2] == [best, ""]
     expect tab.texts(css(".legend"))[0].starts_with("1 of 15")
     tab.click("Close")
+    tab.click("Start over")
   }
 }
 

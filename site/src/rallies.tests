@@ -1,6 +1,7 @@
-import test_tabs { BrowserTab, css, open_tab }
+import random
+import test_tabs { BrowserTab, css, open_blank_tab, open_tab, wait }
 import ./helpers { Silence, deck_shown, exhaust, is_at, make, play, sail_to, score, status }
-import ./rules/rally { Move, Rally }
+import ./rules/plan { read_moves }
 import ./rules/voyage { crossings }
 import ./speaker { Speaker }
 import ./words
@@ -53,6 +54,115 @@ test "a complete rally outlasts Sail on, and can be redone after Start over and 
   expect tab.texts(css(".best"))[0] == "★ 10 turns"
 }
 
+test "a rally opens just where it was, with no replay and no sound" {
+  (tab, way_back) = (open_tab("/"), each("a reload", "the chart", "Sail on"))
+  sail_to(tab, 2)
+  play(tab, ". . n n w w !e .")
+  sail_to(tab, 1)
+  play(tab, "!e . . . . . . . . .")
+  tones = Speaker.play.calls.size
+  if way_back == "Sail on" { tab.click("Sail on") } else { sail_to(tab, 2) }
+  if way_back == "a reload" { tab.reload() }
+  always(() => is_at(tab, ".piece.of-player", 1, 2) and is_at(tab, ".shadow", 3, 2), () => wait(2s))
+  expect tones > 0 and Speaker.play.calls.size == tones
+}
+
+test "a ball that was left on the bat is still aimed the way that it was last hit" {
+  (tab, is_reloaded) = (open_tab("/"), each(true, false))
+  sail_to(tab, 15)
+  play(tab, "w w n n !w s +w n . . . . . .")
+  if is_reloaded {
+    tab.reload()
+  } else {
+    for number in [1, 15] { sail_to(tab, number) }
+  }
+
+  tab.press("space")
+  play(tab, "")
+  expect is_at(tab, ".cross", 2, 0)
+}
+
+test "a save from before rallies were kept opens, and a spoiled rally costs nothing else" {
+  spoiled = each(
+    `{"moves":[{"step":"s"},{"step":"s"}],"turn":2}`,
+    `{"moves":[{"step":"s"},{"step":"s"}],"turn":1}`,
+    `{"moves":[{"step":"s"}],"turn":2}`,
+    `{"moves":[{"step":"s"}],"turn":-1}`,
+    `{"moves":[{"step":"down"}],"turn":1}`,
+    `{"moves":[{"step":"s"}`,
+    "",
+  )
+
+  tab = open_blank_tab()
+  old_save = `{"crossing":"Nod Point","best_turns":{"Little Yawning":10},"has_sound":false}`
+  tab.store(:local, "voyage", old_save)
+  tab.visit("/")
+  expect tab.is_visible("Unmute") and tab.is_visible("Crossing 2 of 15")
+  play(tab, ".")
+  tab.store(:local, "rally/Bolster Bay", spoiled)
+  tab.store(:local, "rally/Forty Winks", `{"moves":[{"step":"s"},"wait"],"turn":1}`)
+  tab.reload()
+  expect score(tab)[2] == "1"
+  sail_to(tab, 3)
+  expect score(tab)[2] == "0" and tab.is_disabled("Redo")
+  sail_to(tab, 4)
+  expect score(tab)[2] == "1" and tab.is_enabled("Redo")
+  tab.click("Chart")
+  expect tab.texts(css(".best"))[0] == "★ 10 turns"
+}
+
+test "a rally of three thousand turns comes back, and can be wiped back to its start" {
+  set_time_limit(120s)
+  tab = open_blank_tab()
+  kept = Kept { moves: [:step(:w)] + List.filled(2999, Move.wait), turn: 2998 }
+  tab.store(:local, "rally/Little Yawning", json.encode(kept))
+  tab.visit("/")
+  tab.set_frame_rate(4)
+  tab.click("Redo")
+  tab.reload()
+  expect score(tab)[2] == "2999" and exhaust(tab, "Redo") == 1
+  tab.click("Start over")
+  wait(5s)
+  expect score(tab)[2] == "0" and is_at(tab, ".piece.of-player", 1, 2)
+}
+
+test "if the browser won't save, it says so, and rallies last until a reload" {
+  tab = open_tab("/")
+  play(tab, ".")
+  expect tab.count(css(".hands [role=alert]")) == 0
+  tab.set_storage_full(true)
+  play(tab, "n .")
+  tab.click("Undo")
+  expect tab.has_text(css(".hands [role=alert]"), "This browser won't save")
+  sail_to(tab, 2)
+  play(tab, ". . .")
+  sail_to(tab, 1)
+  expect score(tab)[2] == "2" and tab.is_enabled("Redo")
+  sail_to(tab, 2)
+  expect score(tab)[2] == "3"
+  tab.reload()
+  expect tab.is_visible("Crossing 1 of 15") and score(tab)[2] == "1"
+}
+
+test "a rally that couldn't be saved gives way to a later change, in this tab or another" {
+  (first, second, is_elsewhere) = (open_tab("/"), open_tab("/"), each(true, false))
+  first.set_storage_full(true)
+  play(first, ". .")
+  first.set_storage_full(false)
+  if is_elsewhere { play(second, "n") } else { first.click("Undo") }
+  for number in [2, 1] { sail_to(first, number) }
+  expect score(first)[2] == "1"
+}
+
+test "a press that changes nothing doesn't replace another tab's rally" {
+  (first, second) = (open_tab("/"), open_tab("/"))
+  play(second, "n .")
+  for key in ["z", "y", "r", "w"] { first.press(key) }
+  first.click("Swing")
+  for number in [2, 1] { sail_to(first, number) }
+  expect score(first)[2] == "2"
+}
+
 // A rally as its player remembers it.
 data Memory { done: List<Move> = [], undone: List<Move> = [] }
 
@@ -70,16 +180,21 @@ fn Seat.expect_as_remembered(self) {
   expect @tab.is_disabled("Redo") == @memory.undone.is_empty()
 }
 
-// With only three crossings, the two tabs often meet.
-type Near = Int where 0 <= it < 3
-type Deed = play(Move) | undo | redo | start_over | sail(Near) | reload | change_tabs
-type Deeds = List<Deed> where it.size <= 24
+type Deed = play(Move) | undo | redo | start_over | sail(Int) | reload | change_tabs
 
-test "whatever two tabs do, each crossing opens as it was last changed" (deeds: Deeds) {
+// With only three crossings, the two tabs often meet.
+const moves: List<Deed> = read_moves(". . n e s w +n +w !e !sw").map(move => Deed.play(move))
+const voyaging: List<Deed> = [:sail(0), :sail(1), :sail(2), :reload, :change_tabs, :change_tabs]
+const deeds: List<Deed> = moves + voyaging + [:undo, :undo, :redo, :start_over]
+
+// Opening a tab is slow, so this takes a few long walks in place of many short ones.
+test "whatever two tabs do, each crossing opens as it was last changed" {
   set_time_limit(120s)
   var seats = [Seat { tab: open_tab("/") }, Seat { tab: open_tab("/") }]
   var kept = [Memory {}, Memory {}, Memory {}], last_sailed_to = 0
-  for deed in deeds {
+  var dice = random.new(each(1, 2, 3, 4, 5, 6))
+  for _ in 0..150 {
+    deed = deeds[dice.below(deeds.size)]
     if deed == :change_tabs { seats.reverse() }
     edit seat = seats[0]
     (tab, before) = (seat.tab, copy seat.memory)

@@ -1,4 +1,5 @@
 // Squares and directions. The bow is on the right, so port is up and starboard is down.
+import json { Json }
 
 pub data Square { x: Int, y: Int }
 
@@ -13,6 +14,8 @@ pub table Heading | dx: Int | dy: Int | words: Str {
   w               | -1      | 0       | "left"
   nw              | -1      | -1      | "up and left"
 }
+
+pub Heading is Json
 
 pub table Tilt | downhill: Heading? {
   level        | none

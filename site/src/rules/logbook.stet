@@ -16,6 +16,31 @@ pub fn Logbook.new(take start: Rally) -> Logbook {
   Logbook { pages: [start], moves: [], turn: 0 }
 }
 
+// The logbook that has these moves, open at this turn. It's none if there's no such logbook.
+pub fn Logbook.replayed(start: Rally, moves: [Move], turn: Int) -> Logbook? {
+  claim if result is some(log) {
+    log.pages[0] == start and log.moves == moves and log.turn == turn
+  }
+
+  claim every kept: Logbook {
+    if kept.pages[0] == start and kept.moves == moves and kept.turn == turn { result == kept }
+  }
+
+  if not (0 <= turn <= moves.size) { return none }
+  var log = Logbook(start)
+  for done, move in moves {
+    invariant log.turn == done and log.moves == moves[..done] and log.pages[0] == start
+    invariant every kept: Logbook {
+      if kept.pages[0] == start and kept.moves == moves { log.pages == kept.pages[..done + 1] }
+    }
+
+    if not log.play(move) { return none }
+  }
+
+  log.turn_to(turn)
+  log
+}
+
 pub fn Logbook.now(self) -> read Rally { @pages[@turn] }
 
 // Returns false if the rules refuse the move.

@@ -1,9 +1,11 @@
 // One turn of the game: the player moves, the ship tilts, and then the ball flies on.
+import json { Json }
 import ./ball { Ball, Flight }
 import ./deck { Deck }
 import ./grid { Heading, Square, Tilt }
 
 pub type Move = wait | step(Heading) | wedge(Heading) | swing(Heading)
+pub Move is Json
 
 pub type Refusal = rally_over | must_swing | no_ball | no_wedge | diagonal | blocked
 

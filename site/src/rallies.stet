@@ -1,0 +1,51 @@
+// Keeps each crossing's rally in the browser.
+import json { Json }
+import ./rules/logbook { Logbook }
+import ./rules/rally { Move, Rally }
+
+// The positions aren't saved. They're played again, so only what the rules allow can come back.
+data Kept { moves: List<Move>, turn: Int }
+Kept is Json { is_saved = true }
+
+fn to_text(log: Logbook) -> Text { json.encode(Kept { moves: log.moves, turn: log.turn }) }
+
+fn from_text(start: Rally, text: Str) -> Logbook {
+  claim result.pages[0] == start
+
+  kept = json.try_decode<Kept>(text) else return Logbook(start)
+  Logbook.replayed(start, kept.moves, kept.turn) else Logbook(start)
+}
+
+pub proof fn a_rally_comes_back_as_it_was_left(log: Logbook) {
+  claim from_text(log.pages[0], to_text(log)) == log
+}
+
+// A rally that the browser wouldn't save, and what it had saved for that crossing at the time.
+data Unsaved { text: Text, in_place_of: Text? }
+
+var unsaved = Map<Text, Unsaved>()
+pub live are_all_saved = @unsaved.is_empty()
+
+// Each has its own key, so that neither damage to one nor another tab's save can cost the rest.
+fn key_for(crossing: Str) -> Text { "rally/{crossing}" }
+
+pub fn keep(crossing: Str, log: Logbook) {
+  (key, text) = (key_for(crossing), to_text(log))
+  if Storage.set(:local, key, text) {
+    _ = @unsaved.swap_remove(key)
+  } else {
+    @unsaved[key] = Unsaved { text, in_place_of: Storage.get(:local, key) }
+  }
+}
+
+pub fn reopen(crossing: Str, start: Rally) -> Logbook {
+  key = key_for(crossing)
+  saved = Storage.get(:local, key)
+
+  // If another tab has saved since, that's the later change.
+  if @unsaved.get(key) is some(held) and held.in_place_of == saved {
+    return from_text(start, held.text)
+  }
+
+  from_text(start, saved else return Logbook(start))
+}
