@@ -38,6 +38,24 @@ test "an unfinished rally and a lost one outlast the chart and a reload" {
   expect_bolster_bay_as_left(tab)
 }
 
+test "only a new move wipes turns, and no other button or key does" {
+  set_time_limit(120s)
+  tab = open_in_bolster_bay()
+  for button in ["Mute", "Unmute", "How to play", "Close", "Chart", "Close", "Swing", "Wedge"] {
+    tab.click(button)
+    expect score(tab)[2] == "7"
+  }
+
+  for button in ["Ask the steward for a hint", "Show me, move by move", "That will be all"] {
+    tab.click(button)
+  }
+
+  for key in ["s", "up", "escape", "w", "l"] { tab.press(key) }
+  sail_to(tab, 3)
+  if each(false, true) { tab.reload() }
+  expect_bolster_bay_as_left(tab)
+}
+
 test "a complete rally outlasts Sail on, and can be redone after Start over and a reload" {
   tab = open_tab("/")
   play(tab, "!e . . . . . . . . .")
