@@ -1,5 +1,6 @@
-import test_tabs { BrowserTab, css, open_tab, wait }
-import ./helpers { Silence, is_at, play, sail_to, score }
+import test_tabs { BrowserTab, css, open_blank_tab, open_tab, wait }
+import ./helpers { Silence, is_at, play, sail_to, score, status }
+import ./rules/grid { Heading }
 import ./speaker { Speaker }
 
 with test_tabs, Speaker = Silence {}
@@ -27,4 +28,50 @@ test "in Nocturne Bank a tap aims a swing and another hits it, where one click w
   tap_all(tab, ["Undo", "Undo"])
   play(tab, "!nw")
   expect score(tab)[2] == "7"
+}
+
+fn open_on_a_phone(crossing: Int, moves: Str) -> BrowserTab {
+  tab = open_blank_tab()
+  tab.add_touch_screen()
+  tab.visit("/")
+  tab.set_frame_rate(4)
+  tab.set_reduced_motion(true)
+  tab.resize(375, 667)
+  sail_to(tab, crossing)
+  play(tab, moves)
+  tab
+}
+
+// A real finger seldom keeps still, and its moves reach the page just before its click.
+fn touch(tab: BrowserTab, target: Str, slip: F64) {
+  tab.finger_down(target, 14.0, 14.0)
+  if slip > 0.0 { tab.finger_move(target, 14.0 + slip, 14.0) }
+  tab.finger_up()
+  wait(1s)
+}
+
+fn lit(tab: BrowserTab) -> Text? { tab.attribute(css(".pad .bright"), "aria-label") }
+
+test "a finger hits a shot exactly when it was already aimed, wherever and however it lands" {
+  set_time_limit(120s)
+  (crossing, moves, turn) = each((1, "e", 1), (15, "w w n n !w s +w n . . . . . .", 14))
+  (is_on_deck, slip) = (each(false, true), each(0.0, 4.0))
+  tab = open_on_a_phone(crossing, moves)
+  tap_all(tab, ["Swing"])
+  first = if crossing == 1 { Heading.e } else { Heading.w }
+  for eighths in 0..8 {
+    swing = "Swing {first.turned(eighths).words}"
+    target = if is_on_deck { css("[data-move='{swing}'] rect:first-of-type") } else { swing }
+
+    // The bat is raised with its arc already showing, the first way round.
+    expect (lit(tab) == swing) == (eighths == 0)
+    if eighths > 0 {
+      touch(tab, target, slip)
+      expect score(tab)[2] == "{turn}" and lit(tab) == swing
+    }
+
+    touch(tab, target, slip)
+    expect score(tab)[2] == "{turn + 1}"
+    tap_all(tab, ["Undo", "Swing"])
+  }
 }
