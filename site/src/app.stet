@@ -26,7 +26,10 @@ view Page() {
     on.keydown={keys.press(event)}
     on.keyup={keys.release(event)}
     on.focusin={keys.forget_tab()}
-    on.pointerdown={keys.forget_tab()}
+    on.pointerdown={
+      keys.forget_tab()
+      game.note_press(event.touch)
+    }
   >
     <header>
       <h1><Lettering text="Rally with a Sleeping Passenger"/></h1>

@@ -36,6 +36,10 @@ var chosen_tool = Tool.step
 pub var aim = last_aim(@log)
 var pointed_move: Move? = none
 
+// Whether the last press was a finger's. It's noted on the way down, since not every browser's
+// click says what made it.
+pub var is_by_touch = false
+
 // How many of the coming tilts the ghosts on deck look through.
 pub var tilts_ahead: Size = 1
 
@@ -72,6 +76,27 @@ fn last_aim(kept: Logbook) -> Heading {
 
 pub fn point_at(move: Move?) {
   if move is some(:swing(way)) { @aim = way } else { @pointed_move = move }
+}
+
+pub fn note_press(is_finger: Bool) { @is_by_touch = is_finger }
+
+// A finger that slips as it taps mustn't aim, or that same tap would hit.
+pub fn hover(move: Move, is_finger: Bool) {
+  if not (is_finger and move is :swing(_)) { point_at(move) }
+}
+
+// A click or a tap on a move. A finger can't hover, so it aims a swing with a tap.
+pub fn pick(move: Move) {
+  claim if old @is_by_touch and move is :swing(way) and way != old @aim {
+    @aim == way and identical(@log, old @log)
+  }
+
+  if @is_by_touch and move is :swing(way) and way != @aim {
+    @aim = way
+    @refusal = none
+  } else {
+    play(move)
+  }
 }
 
 pub fn look_ahead(tilts: Size) { @tilts_ahead = tilts }

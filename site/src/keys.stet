@@ -40,6 +40,7 @@ pub fn release(event: KeyEvent) {
 pub fn forget_tab() { @has_tabbed = false }
 
 pub fn press(event: KeyEvent) {
+  game.note_press(false)
   if event.key == " " and @has_tabbed { return }
 
   // Once the bunting is up, a fresh press of Space is left to the button that sails on.

@@ -75,3 +75,42 @@ test "a finger hits a shot exactly when it was already aimed, wherever and howev
     tap_all(tab, ["Undo", "Swing"])
   }
 }
+
+test "on the deck, a step, a wedge and a wait each take one tap" {
+  tab = open_on_a_phone(3, "")
+  tap_all(tab, [css("[data-move='Step up'] rect"), css("[data-move='Wait'] rect"), "Wedge"])
+  tap_all(tab, [css("[data-move='Wedge left'] rect")])
+  expect score(tab) == ["0 of 1", "0", "3"]
+}
+
+test "after a finger, the mouse, the keys and the steward still hit at once" {
+  tab = open_on_a_phone(1, "")
+  tap_all(tab, ["Show me, move by move", "Swing", "Swing down"])
+  match each("the mouse", "Enter", "Space", "the steward") {
+    "the mouse" => tab.click("Swing up")
+    "Enter" => tab.press_in("Swing up", "enter")
+    "Space" => tab.press("space")
+    else => tab.tap("Do that")
+  }
+
+  expect score(tab)[2] == "1"
+}
+
+test "the line and the help say how a finger aims, and the buttons stay put between its taps" {
+  advice = "Tap a direction to aim. Tap the one that's aimed to hit."
+  tab = open_on_a_phone(15, "w w n n")
+  tab.resize(320, 568)
+  tap_all(tab, ["Swing"])
+  expect status(tab) == advice
+  tab.press("left")
+  expect status(tab).starts_with("Choose which way to hit.")
+  play(tab, "!w s +w n . . . . . .")
+  tap_all(tab, ["Wait"])
+  expect status(tab).ends_with("Swing!")
+  buttons = tab.bounding_box(css(".pad"))
+  tap_all(tab, ["Swing down"])
+  expect status(tab) == "It's back on your bat. {advice}"
+  expect tab.bounding_box(css(".pad")) == buttons
+  tap_all(tab, ["How to play"])
+  expect tab.has_text(css("dialog"), "Tap the direction that's already aimed to hit.")
+}

@@ -40,9 +40,9 @@ view PadButton(way: Heading?) {
     class.refused={game.rally.refusal(@move) is not none}
     aria-label={words.for_move(@move)}
     class.bright={@move is :swing(_) and @move == game.considered}
-    on.pointermove={game.point_at(@move)}
+    on.pointermove={game.hover(@move, event.touch)}
     on.pointerleave={game.point_at(none)}
-    on.click={game.play(@move)}
+    on.click={game.pick(@move)}
   >
     if way is none { "Wait" } else { <Arrow heading={way}/> }
   </button>

@@ -48,6 +48,10 @@ view Rules() {
       <b>"To plan, "</b>
       "point at any coming tilt, and see where things will be if you stand still. Step onto a wedge to pick it up. Undo as often as you like."
     </p>
+    <p>
+      <b>"By touch, "</b>
+      "a tap on a swing's direction only aims it, on its button or on the deck. Tap the direction that's already aimed to hit."
+    </p>
   </div>
 }
 

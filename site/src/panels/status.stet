@@ -13,6 +13,9 @@ pub view Status(on.open_chart) {
         <span class="of-trolley">{words.for_refusal(reason)}</span>
       } else if game.tool == :wedge {
         "Choose a square beside you for the wedge."
+      } else if game.tool == :swing and game.is_by_touch {
+        if game.rally.stage() == :on_the_bat { "It's back on your bat. " }
+        "Tap a direction to aim. Tap the one that's aimed to hit."
       } else if game.tool == :swing and game.rally.stage() == :serving {
         "Choose which way to hit. With the keys, the arrows aim and Space swings."
       } else {

@@ -33,15 +33,8 @@ fn squares_for(move: Move, player: Square) -> List<Square> {
   }
 }
 
-pub view Target(move: Move, rally: Rally, on.point: Move?, on.pick) {
-  <g
-    class="target"
-    role="presentation"
-    data-move={words.for_move(move)}
-    on.pointermove={on.point(move)}
-    on.pointerleave={on.point(none)}
-    on.click={on.pick()}
-  >
+pub view Target(move: Move, rally: Rally, ...g) {
+  <g class="target" role="presentation" data-move={words.for_move(move)} ...>
     for i, square in squares_for(move, rally.deck.player) key i {
       <rect transform={corner(square).translation()} width={square_size} height={square_size}/>
     }

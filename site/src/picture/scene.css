@@ -8,6 +8,7 @@
   overflow: clip;
   overflow-clip-margin: 10px;
   perspective: 130vw;
+  touch-action: manipulation; /* Two quick taps aim and hit, and mustn't zoom. */
   animation: appear 0.7s;
 }
 

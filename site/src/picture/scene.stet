@@ -57,8 +57,9 @@ view OnDeck() {
     <Target
       move={move}
       rally={game.rally}
-      on.point={game.point_at(value)}
-      on.pick={game.play(move)}
+      on.pointermove={game.hover(move, event.touch)}
+      on.pointerleave={game.point_at(none)}
+      on.click={game.pick(move)}
     />
   }
   if @aimed is some(aimed) { <Marks ahead={aimed}/> }
