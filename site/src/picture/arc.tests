@@ -105,6 +105,13 @@ test "the arc ends at the funnel, and nothing is asked for beyond it" {
   expect status(tab).starts_with("Bong.") and place_of(tab, ".fall") == (2, 5)
 }
 
+test "a ball that's hit out to sea is said to be heading there" {
+  tab = open_at(4, "!n .")
+  expect status(tab) == "The ball is heading for the sea."
+  play(tab, ".")
+  expect status(tab).starts_with("Plop")
+}
+
 test "a missing table doesn't cut the arc short" {
   tab = open_at(1, "s")
   aim(tab, "right")
