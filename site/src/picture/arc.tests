@@ -143,6 +143,9 @@ fn expect_a_true_picture(tab: BrowserTab, rally: Rally, move: Move) {
   expect shown.cross == shown.arc.get(2 - behind) and shown.ring == shown.arc.get(4 - behind)
   if rally.ball is :flying(_) and move is not :wedge(_) {
     expect status(tab).contains("funnel") == (funnel is not none)
+    mark = if shown.cross is none { shown.ring } else { shown.cross }
+    ground = mark.map(at => rally.deck.ground_at(Square { x: at.1 - 1, y: at.0 - 1 }))
+    expect status(tab).contains("the sea") == (funnel is none and ground == :sea)
   }
 }
 
