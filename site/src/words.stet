@@ -1,6 +1,6 @@
 // What the page says about the rally.
 import ./rules/ball { Flight, turns_to_bat, turns_to_bounce }
-import ./rules/course { course_of }
+import ./rules/course { Course, course_of }
 import ./rules/deck { Deck, Kind }
 import ./rules/grid { Square }
 import ./rules/rally { Move, Rally, Refusal }
@@ -24,9 +24,11 @@ pub table for_refusal(refusal: Refusal) -> Str {
 }
 
 pub fn for_rally(rally: Rally, considered: Move = :wait) -> Text {
+  course = course_of(rally, considered) else Course {}
   match rally.ball {
-    :flying(_) if course_of(rally, considered)?.ends_at_funnel == true =>
-      "The ball is heading for the funnel."
+    :flying(_) if course.ends_at_funnel => "The ball is heading for the funnel."
+    :flying(_) if course.next_mark() is some(mark) and rally.deck.ground_at(mark) == :sea =>
+      "The ball is heading for the sea."
     :flying(flight) => for_flight(flight)
     :lost(fall) => "{for_fall(fall, rally.deck)} Undo, and nobody need know."
     :held if rally.stage() == :complete => "Rally complete in {rally.turn} turns."

@@ -1,5 +1,5 @@
 // Where a shot will go. All that the page shows or says of the ball's future comes from here.
-import ./ball { Flight, Touch, turns_to_bat }
+import ./ball { Flight, Touch, turns_to_bat, turns_to_bounce }
 import ./grid { Square }
 import ./rally { Move, Rally, deck_after_tilts }
 
@@ -51,6 +51,11 @@ pub fn course_of(rally: Rally, move: Move) -> Course? {
 // A square of the shot, counted from the bat, unless it's behind the ball or beyond the funnel.
 pub fn Course.square(self, number: Int) -> Square? {
   @legs.first_where(leg => leg.flown + 1 == number).map(leg => leg.onward().at)
+}
+
+// The square of the cross, or of the ring once the ball has bounced.
+pub fn Course.next_mark(self) -> Square? {
+  if @square(turns_to_bounce) is some(bounce) { bounce } else { @square(turns_to_bat) }
 }
 
 // What the ball has to touch after so many more turns. Beyond the funnel, that's nothing.
