@@ -69,7 +69,7 @@ def read_png(name, right, bottom):
 
 
 def has_white(rows):
-    """Only the ball and its arc are whiter than chalk."""
+    """Only the ball, its arc and its pointer are whiter than chalk."""
     return any(min(pixel) >= 250 for row in rows for pixel in row)
 
 
@@ -95,6 +95,14 @@ class Pixels(unittest.TestCase):
         crossings = os.environ.get("CROSSINGS", "15").split()
         poses = [f"follow_the_ball({size}, {n})" for n in crossings for size in SMALL_PHONES]
         self.expect_all(has_white, *poses)
+
+    def test_the_pointer_shows_in_white(self):
+        self.expect_all(
+            has_white,
+            'photograph(open_at(1280, 800, 4, "!n ."), "pointer-up", ".pointer")',
+            'photograph(open_at(375, 667, 15, "!e ."), "pointer-right", ".pointer")',
+            'photograph(open_at(568, 320, 8, "!s . ."), "pointer-down", ".pointer")',
+        )
 
     def test_a_failed_save_shows_how_to_dismiss_it(self):
         pose = 'photograph(open_with_a_failed_save(), "notice", "[role=alert] button")'

@@ -2,7 +2,7 @@
 import ../rules/ball { Flight, turns_to_bat, turns_to_bounce }
 import ../rules/course { Course }
 import ./chalk { Point, center }
-import ./shot { Shot, dots, point_on, shadow_on }
+import ./shot { Shot, dots, shadow_on }
 
 pub view Arc(ahead: Course, behind: [Flight] = []) {
   <path class="dots behind" d={dots(behind)}/>
@@ -23,11 +23,10 @@ pub view StruckBall(shot: Shot) {
       <ellipse cy="8" rx="40" ry="18" opacity="0.5"/>
       <path d="M-18 -14 l-9 -12 M0 -20 v-15 M18 -14 l9 -12"/>
     </g>
-    <Ball at={@ground}/>
   } else {
     <ellipse class="shadow" rx="13" ry="5" transform={@ground.translation()}/>
-    <Ball at={point_on(shot.flight, shot.progress)}/>
   }
+  <Ball at={shot.ball()}/>
 }
 
 // Each mark is in the color of what has to be there.

@@ -44,14 +44,17 @@ fn depth(box: BoundingBox, within: BoundingBox) -> F64 {
 }
 
 // `overhang` is how far the picture shows beyond its own box, on each side.
-data View { width: Int, height: Int, overhang: F64 = 0.0 }
+data View { width: Int, height: Int, overhang: F64 = 10.0 }
 
 fn expect_ball_or_pointer(tab: BrowserTab, window: View, way: Heading) {
   (scene, ball) = (tab.bounding_box(css(".scene")), tab.bounding_box(css(".ball")))
+
+  // A ball that's in the shadow of the tilts can't be counted as seen.
   picture = BoundingBox {
-    ..scene,
     x: scene.x - window.overhang,
+    y: scene.y + 6.0,
     width: scene.width + 2.0 * window.overhang,
+    height: scene.height - 6.0,
   }
 
   screen = BoundingBox { ..scene, x: 0.0, width: F64(window.width) }
@@ -75,7 +78,7 @@ fn expect_ball_or_pointer(tab: BrowserTab, window: View, way: Heading) {
 const views = [
   View { width: 320, height: 480 },
   View { width: 375, height: 667 },
-  View { width: 480, height: 320, overhang: 34.0 },
+  View { width: 480, height: 320, overhang: 44.0 },
   View { width: 568, height: 320 },
   View { width: 700, height: 660 },
   View { width: 768, height: 1024 },

@@ -1,18 +1,31 @@
 /* The picture is as large as it can be without pushing the words under it off the screen. */
 .scene {
+  --drawing-left: 0cqw;
+  --drawing-width: 100cqw;
+  --overhang: 10px;
   position: relative;
   width: min(100%, max(560px, (100dvh - 255px) * 1150 / 750));
   aspect-ratio: 1150 / 750;
   margin-inline: auto;
-  container-type: inline-size;
+  container-type: size;
   overflow: clip;
-  overflow-clip-margin: 10px;
+  overflow-clip-margin: var(--overhang);
   perspective: 130vw;
   touch-action: manipulation; /* Two quick taps aim and hit, and mustn't zoom. */
   animation: appear 0.7s;
 }
 
-svg { position: absolute; inset: 0; width: 100%; height: 100%; overflow: visible; pointer-events: none }
+svg {
+  position: absolute;
+  top: 0;
+  left: var(--drawing-left);
+  width: var(--drawing-width);
+  max-width: none;
+  height: 100%;
+  overflow: visible;
+  pointer-events: none;
+}
+
 .looking-ahead { --ghost-opacity: 0.9 }
 .looking-ahead .leaving { opacity: 0.3 }
 .sea { animation: drift 5s ease-in-out infinite alternate }
@@ -44,19 +57,19 @@ svg:not(.sea) { z-index: 1 }
    In a short window the picture shrinks, to leave room for the tilts and the buttons. */
 @media (max-width: 620px) {
   .scene { width: min(100%, max(240px, (100dvh - 290px) * 1150 / 900)); aspect-ratio: 1150 / 900 }
-  svg { left: -5%; width: 120%; max-width: none }
+  .scene { --drawing-left: -5cqw; --drawing-width: 120cqw }
   svg.chalk { stroke-width: 4.5 }
 }
 
 /* Here it has shrunk enough for the bow to show. */
 @media (orientation: landscape) and (340px <= width < 568px) {
-  .scene { overflow-clip-margin: 44px }
+  .scene { --overhang: 44px }
 }
 
 /* In a small, wide window, it has the height that the tilts and the words leave. */
 @media (orientation: landscape) and (568px <= width <= 1000px) and (max-height: 680px) {
   .scene { width: auto; max-width: 100%; height: 100%; aspect-ratio: 1150 / 750 }
-  svg { left: 0; width: 100% }
+  .scene { --drawing-left: 0cqw; --drawing-width: 100cqw }
   svg.chalk { stroke-width: 4.5 }
   .mumble { top: 0; box-shadow: 0 0 6px 4px #232d31e0; --full-size: 0.85rem }
 }

@@ -3,17 +3,19 @@ import ../game
 import ../mumbles { mumble }
 import ../words
 import ./arc { Arc, Ball, Marks, StruckBall }
-import ./chalk { center }
+import ./chalk { Point, center }
 import ./figures { Figure, Player, Wedge }
 import ./frame { frame_at }
 import ./guides { Ghosts, Target }
+import ./pointer { Pointer }
 import ./ship { Sea, Ship }
 import ./shot { bat_height, bat_reach, shot_at }
 import ./smears { Smears }
 import ./trimmings { Bunting, Trimmings }
 
 live first_deck = game.crossing.start().deck
-live view_box = "-110 {@first_deck.ground.size * 50 - 385} 1150 750"
+live middle = Point { x: 465.0, y: F64(@first_deck.ground.size * 50 - 10) }
+live view_box = "{@middle.moved(-575.0, -375.0).pair()} 1150 750"
 live instant = frame_at(game.log, game.playhead)
 live lean = @instant.lean()
 live struck = shot_at(game.log, game.playhead, game.considered)
@@ -39,6 +41,7 @@ view Layers() {
     >
       <OnDeck/>
     </svg>
+    if @struck is some(struck) { <Pointer shot={struck} middle={@middle}/> }
     <svg viewBox={@view_box}><InTheAir/></svg>
   </div>
 }

@@ -34,6 +34,11 @@ pub fn shot_at(log: Logbook, playhead: F64, considered: Move) -> Shot? {
   Shot { behind, flight, ahead, progress, is_lost: ball is :lost(_) }
 }
 
+// A lost ball lies where it fell.
+pub fn Shot.ball(self) -> Point {
+  if @is_lost { shadow_on(@flight, @progress) } else { point_on(@flight, @progress) }
+}
+
 fn leg_in(log: Logbook, turn: Int) -> Flight? {
   log.pages[turn].flight_with(try log.moves.get(turn))
 }
