@@ -5,7 +5,33 @@ import unittest
 from screenshots import has_white, photograph
 
 
+def is_white(red, green, blue):
+    return min(red, green, blue) >= 250
+
+
+def is_green(red, green, blue):
+    return green >= max(110, red + 25, blue + 15)
+
+
+def is_pink(red, green, blue):
+    return red >= max(110, green + 25) and blue > green
+
+
+def count(is_color, rows):
+    return sum(is_color(*pixel) for row in rows for pixel in row)
+
+
 class Marks(unittest.TestCase):
+    def test_the_cross_the_ring_and_the_arc_show(self):
+        # The pieces, the ghosts and the ball have the same colors, so only what aiming adds counts.
+        marks = [("cross", is_green), ("ring", is_pink), ("arc", is_white)]
+        for size, least in [("1280, 800", 100), ("375, 667", 20)]:
+            boxes = [rows for _, rows in photograph(f"aim_and_look_away({size})")]
+            self.assertEqual(len(boxes), 6)
+            for (mark, is_color), aimed, bare in zip(marks, boxes[:3], boxes[3:]):
+                with self.subTest(size=size, mark=mark):
+                    self.assertGreater(count(is_color, aimed) - count(is_color, bare), least)
+
     def test_the_pointer_shows_in_white(self):
         pointers = photograph(
             'photograph(open_at(1280, 800, 4, "!n ."), "pointer-up", ".pointer")',

@@ -1,6 +1,6 @@
 // Poses the page for test/pixels.py, since a page test can't read its own screenshots.
 import test_tabs { BrowserTab, css, open_tab }
-import ./helpers { play, sail_to }
+import ./helpers { is_at, play, sail_to }
 import ./rules/voyage { crossings }
 
 pub fn open_at(width: Int, height: Int, crossing: Int, moves: Str) -> BrowserTab {
@@ -44,4 +44,16 @@ pub fn open_sheet(button: Str) -> BrowserTab {
   tab = open_at(1280, 800, 1, "")
   tab.click(button)
   tab
+}
+
+// The winning serve in Nocturne Bank, and then the same places with another swing aimed.
+pub fn aim_and_look_away(width: Int, height: Int) -> Text {
+  tab = open_at(width, height, 13, "n e n n w +w")
+  tab.click("Swing")
+  tab.hover("Swing up and left")
+  expect is_at(tab, ".cross", 2, 2) and is_at(tab, ".ring", 0, 4)
+  boxes = photograph(tab, "aimed", ".cross, .ring, .dots.ahead")
+  tab.hover("Swing right")
+  tab.screenshot("not-aimed")
+  boxes + boxes.replace("<aimed ", "<not-aimed ")
 }
