@@ -32,6 +32,20 @@ class Marks(unittest.TestCase):
                 with self.subTest(size=size, mark=mark):
                     self.assertGreater(count(is_color, aimed) - count(is_color, bare), least)
 
+    def test_the_ghosts_and_their_likenesses_show(self):
+        # Nothing else is pink or green on these squares, and a resting likeness is too dim to count.
+        ghosts = [
+            ("Mr. Fenn's outline", is_pink, 50),
+            ("the table's outline", is_green, 50),
+            ("Mr. Fenn's likeness", is_pink, 500),
+            ("the table's likeness", is_green, 500),
+        ]
+        boxes = [rows for _, rows in photograph("foresee_and_look_further()")]
+        self.assertEqual(len(boxes), 4)
+        for (ghost, is_color, least), rows in zip(ghosts, boxes):
+            with self.subTest(ghost):
+                self.assertGreater(count(is_color, rows), least)
+
     def test_the_pointer_shows_in_white(self):
         pointers = photograph(
             'photograph(open_at(1280, 800, 4, "!n ."), "pointer-up", ".pointer")',

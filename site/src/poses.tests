@@ -57,3 +57,16 @@ pub fn aim_and_look_away(width: Int, height: Int) -> Text {
   tab.screenshot("not-aimed")
   boxes + boxes.replace("<aimed ", "<not-aimed ")
 }
+
+// Mr. Fenn's ghost and the table's in Bolster Bay, and then their likenesses two tilts ahead.
+pub fn foresee_and_look_further() -> Text {
+  tab = open_at(1280, 800, 3, ". .")
+  var photographs = ""
+  for (tilt, part) in [(1, "rect"), (2, ".likeness")] {
+    tab.hover(css(".tilts li:nth-child({tilt})"))
+    expect is_at(tab, ".foreseen.of-sleeper", 0, 2) and is_at(tab, ".foreseen.of-table", 2, 4)
+    photographs += photograph(tab, "ghosts-{tilt}", ".foreseen {part}")
+  }
+
+  photographs
+}
