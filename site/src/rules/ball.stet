@@ -64,11 +64,15 @@ table glance(heading: Heading, is_lengthwise: Bool) -> Heading {
   _   | _     => heading.reversed()
 }
 
+pub fn Flight.turned_by(self, piano: Piece) -> Flight {
+  Flight { ..self, heading: glance(@heading, piano.shape == :lengthwise) }
+}
+
 // A square further on, and turned if it meets the piano there.
 pub fn Flight.onward_over(self, deck: Deck) -> Flight {
   next = @onward()
   :piano(piano) = next.touch(deck) else return next
-  Flight { ..next, heading: glance(@heading, piano.shape == :lengthwise) }
+  next.turned_by(piano)
 }
 
 // Flies for one turn, over a deck that has already rolled.
