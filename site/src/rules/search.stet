@@ -1,4 +1,7 @@
 // The steward's search for a way to complete a rally.
+import ./ball { Ball }
+import ./deck { Piece }
+import ./grid { Square }
 import ./plan { read_moves }
 import ./prospects { may_come_home, turns_in_the_air }
 import ./rally { Move, Rally }
@@ -9,13 +12,32 @@ const horizon = 10
 // Every move that the rules may allow, in the order that he prefers them.
 const preferred: List<Move> = read_moves(". n e s w +n +e +s +w !n !ne !e !se !s !sw !w !nw")
 
-// The roll repeats, so rallies that are whole rolls apart play alike.
-fn position_of(rally: Rally) -> Rally {
-  Rally { ..rally, turn: rally.turn.floor_mod(rally.roll.size) }
+// All that play can change. The roll repeats, so only the place in it matters, and not the turn.
+data Position {
+  pieces: List<Piece>,
+  player: Square,
+  wedges: List<Square>,
+  spare_wedges: Int,
+  ball: Ball,
+  returns: Int,
+  phase: Int,
 }
 
-// For each position that has been tried, the most turns that are known to be too few.
-pub type Search { dead_ends: Map<Rally, Int> = Map() }
+fn position_of(rally: Rally) -> Position {
+  Position {
+    pieces: rally.deck.pieces,
+    player: rally.deck.player,
+    wedges: rally.deck.wedges,
+    spare_wedges: rally.spare_wedges,
+    ball: rally.ball,
+    returns: rally.returns,
+    phase: rally.turn.floor_mod(rally.roll.size),
+  }
+}
+
+// A search of one crossing. For each position that it has tried, it keeps the most turns that are
+// known to be too few.
+pub type Search { dead_ends: Map<Position, Int> = Map() }
 
 pub fn Search.new() -> Search { Search {} }
 
