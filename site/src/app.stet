@@ -1,4 +1,5 @@
 // The slate, and where everything goes on it.
+import site
 import ./game
 import ./keys
 import ./panels/chart { Chart }
@@ -13,6 +14,8 @@ import ./picture/scene { Scene }
 import ./progress
 import ./rallies
 import ./speaker { Speaker, WebAudio }
+
+const config = site.Config { wasm: ["site/src/thinking"] }
 
 with Speaker = WebAudio {}
 

@@ -9,6 +9,7 @@ import ./rules/logbook { Logbook }
 import ./rules/rally { Move, Refusal }
 import ./rules/voyage { crossings }
 import ./sound
+import ./watch
 
 const turn_ms = 620.0
 
@@ -129,6 +130,7 @@ fn take_turn(move: Move) -> Bool {
 }
 
 pub fn sail_to(destination: Int) {
+  watch.end()
   @index = destination
   @log = kept_log(destination)
   @playhead = F64(@log.turn)

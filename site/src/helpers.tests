@@ -24,6 +24,18 @@ pub fn play(tab: BrowserTab, moves: Str) {
 
 pub fn status(tab: BrowserTab) -> Text { tab.texts(css(".report [role=status]")).join("") }
 
+// What the steward says while he watches, without the quotation marks.
+pub fn said(tab: BrowserTab) -> Text {
+  tab.texts(css(".steward .answer, .steward .shown")).join(" ").replace("“", "").replace("”", "")
+}
+
+// Presses a button, and gives the steward time to think.
+pub fn ask(tab: BrowserTab, button: Str = "How am I doing?") -> Text {
+  tab.click(button)
+  wait(1s)
+  said(tab)
+}
+
 // The returns, the spare wedges and the turns.
 pub fn score(tab: BrowserTab) -> List<Text> { tab.texts(css(".crossing dd")) }
 

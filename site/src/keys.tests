@@ -91,10 +91,10 @@ test "Space presses Redo once it's been tabbed to, and wipes nothing" {
   expect is_at(tab, ".piece.of-player", 2, 1) and tab.is_enabled("Redo")
 }
 
-// With a turn to undo and one to redo, there are fifteen buttons.
+// With a turn to undo and one to redo, there are sixteen buttons.
 test "on any button that's been tabbed to, Space does what Enter does" {
   set_time_limit(120s)
-  route = "tab ".repeat(each(1..=15)) + each("", "tab shift+tab ")
+  route = "tab ".repeat(each(1..=16)) + each("", "tab shift+tab ")
   var screens = List<Text>()
   for key in ["enter", "space"] {
     tab = open_tab("/", browser: key)

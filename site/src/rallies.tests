@@ -50,6 +50,8 @@ test "only a new move wipes turns, and no other button or key does" {
     tab.click(button)
   }
 
+  tab.click("How am I doing?")
+
   for key in ["s", "up", "escape", "w", "l"] { tab.press(key) }
   sail_to(tab, 3)
   if each(false, true) { tab.reload() }

@@ -1,4 +1,5 @@
 // What the page says about the rally.
+import ./rules/advice { Advice }
 import ./rules/ball { Flight, turns_to_bat, turns_to_bounce }
 import ./rules/course { Course, course_of }
 import ./rules/deck { Deck, Kind }
@@ -40,6 +41,19 @@ pub fn for_rally(rally: Rally, considered: Move = :wait) -> Text {
 
 pub fn for_par(turns: Int, fewest: Int) -> Text {
   if turns <= fewest { "It can't be done in fewer." } else { "It can be done in {fewest}." }
+}
+
+pub fn for_advice(advice: Advice?, rally: Rally, fewest: Int) -> Text {
+  match advice {
+    none => "One moment…"
+    some(:way(way)) => {
+      star = if rally.turn + way.size == fewest { " That would earn a star." } else { "" }
+      "It can be done in {way.size.with_noun("more turn", "more turns")}.{star}"
+    }
+    some(:no_way(turn)) if rally.stage() == :serving =>
+      "I can't see a serve in the next ten turns. There was a way at turn {turn}."
+    some(:no_way(turn)) => "This ball is past saving. There was a way at turn {turn}."
+  }
 }
 
 fn for_flight(flight: Flight) -> Text {

@@ -7,7 +7,7 @@ pub type Advice = way(List<Move>) | no_way(last_chance: Int)
 
 // He last looked at a rally of `moves`. The latest turn of it that had a way was `last_chance`, and
 // `plan` has the moves up to that turn and then the way.
-pub type Notes {
+pub data Notes {
   start: Rally,
   route: List<Move>,
   moves: List<Move>,
