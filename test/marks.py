@@ -17,6 +17,10 @@ def is_pink(red, green, blue):
     return red >= max(110, green + 25) and blue > green
 
 
+def is_blue(red, green, blue):
+    return blue >= max(150, red + 45) and blue > green
+
+
 def count(is_color, rows):
     return sum(is_color(*pixel) for row in rows for pixel in row)
 
@@ -45,6 +49,21 @@ class Marks(unittest.TestCase):
         for (ghost, is_color, least), rows in zip(ghosts, boxes):
             with self.subTest(ghost):
                 self.assertGreater(count(is_color, rows), least)
+
+    def test_the_stewards_marks_show_in_blue(self):
+        # The outline is just outside its button, so it's looked for in the whole pad.
+        where, by_move = '"n .", "Show me where"', '"n . . n w w", "Show me, move by move"'
+        for pose, least in [
+            (f'1280, 800, {where}, ".cue .drawn path"', 200),
+            (f'375, 667, {by_move}, ".cue .drawn path, .pad"', 20),
+            (f'844, 390, {by_move}, ".cue .drawn path, .pad"', 20),
+        ]:
+            boxes = [rows for _, rows in photograph(f"show_and_stop({pose})")]
+            self.assertEqual(len(boxes), 6 if ".pad" in pose else 4)
+            half = len(boxes) // 2
+            for part, shown, bare in zip(["square", "arrow", "outline"], boxes[:half], boxes[half:]):
+                with self.subTest(pose=pose, part=part):
+                    self.assertGreater(count(is_blue, shown) - count(is_blue, bare), least)
 
     def test_the_pointer_shows_in_white(self):
         pointers = photograph(

@@ -1,6 +1,6 @@
 // Poses the page for test/pixels.py, since a page test can't read its own screenshots.
 import test_tabs { BrowserTab, css, open_tab }
-import ./helpers { is_at, play, sail_to }
+import ./helpers { ask, is_at, play, sail_to }
 import ./rules/voyage { crossings }
 
 pub fn open_at(width: Int, height: Int, crossing: Int, moves: Str) -> BrowserTab {
@@ -69,4 +69,19 @@ pub fn foresee_and_look_further() -> Text {
   }
 
   photographs
+}
+
+// The steward's mark for a swing, and then the same place once it's been turned off.
+pub fn show_and_stop(width: Int, height: Int, moves: Str, button: Str, selector: Str) -> Text {
+  tab = open_at(width, height, 2, moves)
+  tab.click("Swing")
+  for press in ["How am I doing?", button] { _ = ask(tab, press) }
+  tab.scroll_by(css(".tilts"), 0.0, -2000.0)
+  tab.scroll_by(css(".tilts"), 0.0, if width < height { 200.0 } else { 0.0 })
+  boxes = photograph(tab, "shown-{width}", selector)
+  _ = ask(tab, button)
+  tab.scroll_by(css(".tilts"), 0.0, -2000.0)
+  tab.scroll_by(css(".tilts"), 0.0, if width < height { 200.0 } else { 0.0 })
+  tab.screenshot("not-shown-{width}")
+  boxes + boxes.replace("<shown-", "<not-shown-")
 }

@@ -1,5 +1,5 @@
 // What the page says about the rally.
-import ./rules/advice { Advice }
+import ./rules/advice { Advice, Cue }
 import ./rules/ball { Flight, turns_to_bat, turns_to_bounce }
 import ./rules/course { Course, course_of }
 import ./rules/deck { Deck, Kind }
@@ -55,6 +55,8 @@ pub fn for_advice(advice: Advice?, rally: Rally, fewest: Int) -> Text {
     some(:no_way(turn)) => "This ball is past saving. There was a way at turn {turn}."
   }
 }
+
+pub fn for_cue(cue: Cue) -> Text { "{for_move(cue.move)} from {for_square(cue.from)}." }
 
 fn for_flight(flight: Flight) -> Text {
   if flight.flown < turns_to_bounce {

@@ -12,6 +12,7 @@
 .pad :global(.arrow) { width: 30px; height: 30px }
 .unused { visibility: hidden }
 .refused { opacity: 0.4 }
+.suggested { box-shadow: 0 0 0 3px var(--blue) }
 .wipes { grid-column: 1 / -1; display: flex; gap: 6px }
 .wipes button { flex: auto }
 

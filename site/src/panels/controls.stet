@@ -2,6 +2,7 @@
 import ../game { Tool }
 import ../rules/grid { Heading }
 import ../rules/rally { Move }
+import ../watch
 import ../words
 import ./arrow { Arrow }
 
@@ -40,6 +41,7 @@ view PadButton(way: Heading?) {
     class.refused={game.rally.refusal(@move) is not none}
     aria-label={words.for_move(@move)}
     class.bright={@move is :swing(_) and @move == game.considered}
+    class.suggested={watch.next_move == @move}
     on.pointermove={game.hover(@move, event.touch)}
     on.pointerleave={game.point_at(none)}
     on.click={game.pick(@move)}

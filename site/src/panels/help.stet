@@ -49,6 +49,10 @@ view Rules() {
       "point at any coming tilt, and see where things will be if you stand still. Step onto a wedge to pick it up. Undo as often as you like."
     </p>
     <p>
+      <b>"The steward "</b>
+      "will say how you're doing, at no cost. If he shows you the way, he marks it in blue: an arrow for a step, a double arrow for a swing, a wedge, or just four corners round you to wait. A rally with a move made while he shows you earns ☆ in place of ★."
+    </p>
+    <p>
       <b>"By touch, "</b>
       "a tap on a swing's direction only aims it, on its button or on the deck. Tap the direction that's already aimed to hit."
     </p>

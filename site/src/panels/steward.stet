@@ -50,5 +50,7 @@ view Answer() {
   if watch.next_move is some(move) {
     <p class="shown">"“{words.for_move(move)}, if I may suggest it.”"</p>
     <button class="bright" on.click={game.play(move)}>"Do that"</button>
+  } else if watch.cue is some(cue) {
+    <p class="shown">"“{words.for_cue(cue)}”"</p>
   }
 }

@@ -148,7 +148,12 @@ test "asking him changes nothing in the rally or in what's saved" {
   tab = open_in(3, "e e w")
   tab.click("Undo")
   (deck, saved) = (deck_shown(tab), tab.stored(:local, "rally/Bolster Bay"))
-  for button in ["How am I doing?", "Ask the steward for a hint", "Show me, move by move"] {
+  for button in [
+    "How am I doing?",
+    "Ask the steward for a hint",
+    "Show me, move by move",
+    "Show me where",
+  ] {
     expect ask(tab, button) == "{no_serve} There was a way at turn 1."
   }
 

@@ -1,9 +1,11 @@
 // The whole picture. It's in layers, so the ship can lean while the sea and the ball don't.
 import ../game
 import ../mumbles { mumble }
+import ../watch
 import ../words
 import ./arc { Arc, Ball, Marks, StruckBall }
 import ./chalk { Point, center }
+import ./cue { CueMark }
 import ./figures { Figure, Player, Wedge }
 import ./frame { frame_at }
 import ./guides { Ghosts, Target }
@@ -66,6 +68,7 @@ view OnDeck() {
     />
   }
   if @aimed is some(aimed) { <Marks ahead={aimed}/> }
+  if watch.cue is some(cue) { <CueMark cue={cue}/> }
 }
 
 // Everything on deck that can be moved.

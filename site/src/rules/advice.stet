@@ -1,4 +1,5 @@
 // What the steward has worked out about a rally, and what he can say from that at any turn.
+import ./grid { Square }
 import ./logbook { Logbook }
 import ./rally { Move, Rally }
 import ./search { Search }
@@ -49,4 +50,13 @@ fn Notes.cut_to(self, log: Logbook) -> Notes {
   (on_route, seen) = (log.turns_along(@route), log.turns_along(@moves))
   if seen >= @last_chance and seen > on_route { return Notes { ..self, moves: @moves[..seen] } }
   Notes { ..self, moves: @route[..on_route], last_chance: on_route, plan: @route }
+}
+
+// A move, and where the player will stand to make it.
+pub data Cue { move: Move, from: Square }
+
+pub fn next_swing(rally: Rally, way: [Move]) -> Cue? {
+  turns = try way.find_where(move => move is :swing(_))
+  then = rally.after_all(way[..turns]) else panic("a move of his way was refused")
+  Cue { move: way[turns], from: then.deck.player }
 }

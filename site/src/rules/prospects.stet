@@ -45,7 +45,8 @@ pub fn may_come_home(rally: Rally, flight: Flight, later: Int = 0) -> Bool {
   if next.flown == turns_to_bat {
     if flight.striker == :sleeper { return steps_between(rally.deck.player, next.at) <= turns }
     reply = Flight { at: next.at, heading: flight.heading.reversed(), striker: :sleeper }
-    return may_have_at(rally, :sleeper, next.at, turns) and may_come_home(rally, reply, later: turns)
+    return may_have_at(rally, :sleeper, next.at, turns)
+      and may_come_home(rally, reply, later: turns)
   }
 
   if rally.deck.ground_at(next.at) == :funnel { return false }
