@@ -103,20 +103,25 @@ pub fn pick(move: Move) {
 pub fn look_ahead(tilts: Size) { @tilts_ahead = tilts }
 
 pub fn play(move: Move) {
-  if not take_turn(move) { return }
+  if not take_turn(move, watch.showing is not none) { return }
   keep_log()
   sound.start_of_turn(move)
-  if @rally.stage() == :complete { progress.record_rally(@crossing.name, @rally.turn) }
+  if @rally.stage() == :complete {
+    progress.record_rally(@crossing.name, @rally.turn, @log.has_help_within(@log.turn))
+  }
 }
 
 // Returns false if the move is refused. It calls no port, since a proof forgets the vars at one.
-fn take_turn(move: Move) -> Bool {
+fn take_turn(move: Move, is_helped: Bool) -> Bool {
   claim result == ((old @log).now().refusal(move) is none)
   claim if result { @log.turn == old @log.turn + 1 } else { identical(@log, old @log) }
   claim if result { (old @log).now().after(move) == @log.now() }
   claim every earlier in 0..=old @log.turn { @log.pages[earlier] == (old @log.pages)[earlier] }
+  claim if result {
+    @log.has_help_within(@log.turn) == (is_helped or (old @log).has_help_within(old @log.turn))
+  }
 
-  if not @log.play(move) {
+  if not @log.play(move, is_helped: is_helped) {
     @refusal = @rally.refusal(move)
     return false
   }
@@ -140,7 +145,7 @@ pub fn sail_to(destination: Int) {
 }
 
 pub fn turn_to(turn: Int) {
-  claim @log.pages == old @log.pages
+  claim @log.pages == old @log.pages and @log.first_helped == old @log.first_helped
   claim if 0 <= turn < @log.pages.size { @log.turn == turn }
 
   before = @log.turn

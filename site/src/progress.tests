@@ -1,5 +1,5 @@
-import test_tabs { css, open_tab }
-import ./helpers { Silence, is_at, play, sail_to, score, status }
+import test_tabs { BrowserTab, css, open_blank_tab, open_tab }
+import ./helpers { Silence, exhaust, is_at, play, sail_to, score, status }
 import ./speaker { Speaker }
 
 with test_tabs, Speaker = Silence {}
@@ -37,6 +37,101 @@ test "the chart keeps the best of several rallies, and stars only the shortest" 
     tab.click("Close")
     tab.click("Start over")
   }
+}
+
+const nine_waits = ". . . . . . . . ."
+
+fn click_all(tab: BrowserTab, buttons: [Text]) {
+  for button in buttons { tab.click(button) }
+}
+
+fn first_score(tab: BrowserTab) -> Text {
+  tab.click("Chart")
+  shown = tab.texts(css(".best"))[0]
+  tab.click("Close")
+  shown
+}
+
+test "a helped move outlasts undo, redo and a reload, and ★ replaces ☆ but never the reverse" {
+  tab = open_tab("/")
+  click_all(tab, ["Show me, move by move", "Do that", "That will be all", "Undo"])
+  tab.reload()
+  tab.click("Redo")
+  play(tab, nine_waits)
+  expect first_score(tab) == "☆ 10 turns"
+
+  click_all(tab, ["Start over", "How am I doing?"])
+  play(tab, first_rally)
+  expect first_score(tab) == "★ 10 turns"
+
+  click_all(tab, ["Start over", "Show me, move by move"])
+  for _ in 0..10 { tab.click("Do that") }
+  expect status(tab).starts_with("Rally complete") and first_score(tab) == "★ 10 turns"
+}
+
+test "a move is helped while either kind of showing is on, even if there's nothing to show" {
+  (tab, button) = (open_tab("/"), each("Show me where", "Show me, move by move"))
+  play(tab, "!e . . . . . . . .")
+  click_all(tab, ["How am I doing?", button])
+  tab.press("space")
+  expect first_score(tab) == "☆ 10 turns"
+  tab.click("Chart")
+  legend = tab.texts(css(".legend"))[0]
+  expect legend.starts_with("1 of 15") and legend.contains("★ marks") and legend.contains("☆ one")
+}
+
+test "looking, undoing and redoing while he shows the way cost nothing" {
+  tab = open_tab("/")
+  play(tab, "!e . .")
+  click_all(tab, ["Show me, move by move", "Start over"])
+  expect exhaust(tab, "Redo") == 3
+  click_all(tab, ["Show me, move by move", "Ask the steward for a hint"])
+  play(tab, ". . . . . . .")
+  expect first_score(tab) == "★ 10 turns"
+}
+
+test "a slower rally leaves ☆ alone, and a slow helped one has its turns but no star" {
+  tab = open_tab("/")
+  tab.click("Show me, move by move")
+  for (moves, best) in [(one_roll + first_rally, "16 turns"), (first_rally, "☆ 10 turns")] {
+    play(tab, moves)
+    expect first_score(tab) == best
+    tab.click("Start over")
+  }
+
+  tab.click("That will be all")
+  play(tab, one_roll + first_rally)
+  expect first_score(tab) == "☆ 10 turns"
+}
+
+test "a helped rally in one tab doesn't cost the ★ that another has just earned" {
+  (first, second) = (open_tab("/"), open_tab("/"))
+  first.click("Show me, move by move")
+  play(first, "!e . . . . . . . .")
+  play(second, first_rally)
+  first.click("Do that")
+  expect first_score(first) == "★ 10 turns" and first_score(second) == "★ 10 turns"
+}
+
+test "a score and a rally from before help was counted open as unhelped" {
+  (tab, is_a_score) = (open_blank_tab(), each(true, false))
+  if is_a_score {
+    tab.store(
+      :local,
+      "voyage",
+      `{"crossing":"","best_turns":{"Little Yawning":10},"has_sound":true}`,
+    )
+  } else {
+    tab.store(:local, "rally/Little Yawning", `{"moves":[{"swing":"e"}],"turn":1}`)
+  }
+
+  tab.visit("/")
+  if not is_a_score {
+    expect score(tab)[2] == "1"
+    play(tab, nine_waits)
+  }
+
+  expect first_score(tab) == "★ 10 turns"
 }
 
 test "a reload comes back to the same crossing, and saved nonsense to the first" {

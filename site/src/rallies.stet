@@ -4,16 +4,19 @@ import ./rules/logbook { Logbook }
 import ./rules/rally { Move, Rally }
 
 // The positions aren't saved. They're played again, so only what the rules allow can come back.
-data Kept { moves: List<Move>, turn: Int }
+data Kept { moves: List<Move>, turn: Int, first_helped: Int? = none }
 Kept is Json { is_saved = true }
 
-fn to_text(log: Logbook) -> Text { json.encode(Kept { moves: log.moves, turn: log.turn }) }
+fn to_text(log: Logbook) -> Text {
+  json.encode(Kept { moves: log.moves, turn: log.turn, first_helped: log.first_helped })
+}
 
 fn from_text(start: Rally, text: Str) -> Logbook {
   claim result.pages[0] == start
 
   kept = json.try_decode<Kept>(text) else return Logbook(start)
-  Logbook.replayed(start, kept.moves, kept.turn) else Logbook(start)
+  Logbook.replayed(start, kept.moves, kept.turn, first_helped: kept.first_helped)
+    else Logbook(start)
 }
 
 pub proof fn a_rally_comes_back_as_it_was_left(log: Logbook) {

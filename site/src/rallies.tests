@@ -108,6 +108,7 @@ test "a save from before rallies were kept opens, and a spoiled rally costs noth
     `{"moves":[{"step":"s"},{"step":"s"}],"turn":1}`,
     `{"moves":[{"step":"s"}],"turn":2}`,
     `{"moves":[{"step":"s"}],"turn":-1}`,
+    `{"moves":[{"step":"s"}],"turn":1,"first_helped":1}`,
     `{"moves":[{"step":"down"}],"turn":1}`,
     `{"moves":[{"step":"s"}`,
     "",

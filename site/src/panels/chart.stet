@@ -42,7 +42,7 @@ pub view Chart(on.close) {
       }
     </ol>
     <p class="legend">
-      "{@completed} of {crossings.size} rallies complete. A star marks one that can't be done in fewer turns."
+      "{@completed} of {crossings.size} rallies complete. ★ marks one that can't be done in fewer turns, and ☆ one as short with a move made while the steward showed the way."
     </p>
   </Dialog>
 }
@@ -60,7 +60,7 @@ view Landfall(index: Int, stop: Crossing) {
   <span class="name">"{index + 1}. {stop.name}"</span>
   <span class="best">
     if @best is some(best) {
-      if best <= stop.fewest_turns() { "★ {best} turns" } else { "{best} turns" }
+      if progress.star(stop) is some(star) { "{star.sign} {best} turns" } else { "{best} turns" }
     }
   </span>
 }

@@ -45,3 +45,22 @@ test "a route is left at the first move that differs" {
   expect log.turns_along(read_moves("n .")) == 2
   expect log.turns_along(read_moves("n . s e")) == 3
 }
+
+type Deed = wait(is_helped: Bool) | turn_to(u8)
+
+test "a rally has help just while one of its moves is a helped one" (deeds: List<Deed>) {
+  var log = Logbook(crossings[0].start()), helped = List<Bool>()
+  for deed in deeds {
+    match deed {
+      :wait(is_helped) => {
+        helped = helped[..log.turn] + [is_helped]
+        expect log.play(:wait, is_helped: is_helped)
+      }
+      :turn_to(turn) => log.turn_to(Int(turn) % log.pages.size)
+    }
+
+    for turns in 0..=helped.size {
+      expect log.has_help_within(turns) == helped[..turns].has(true)
+    }
+  }
+}
