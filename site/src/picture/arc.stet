@@ -1,12 +1,12 @@
 // The ball, its dotted arc, and the marks on deck that show where it will come down.
-import ../rules/ball { Flight, turns_to_bat, turns_to_bounce }
+import ../rules/ball { turns_to_bat, turns_to_bounce }
 import ../rules/course { Course }
 import ./chalk { Point, center }
 import ./shot { Shot, dots, shadow_on }
 
-pub view Arc(ahead: Course, behind: [Flight] = []) {
+pub view Arc(ahead: Course, behind: Course = Course {}) {
   <path class="dots behind" d={dots(behind)}/>
-  <path class="dots ahead" d={dots(ahead.legs)}/>
+  <path class="dots ahead" d={dots(ahead)}/>
 }
 
 pub view Ball(at: Point) {

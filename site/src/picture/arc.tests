@@ -105,6 +105,37 @@ test "the arc ends at the funnel, and nothing is asked for beyond it" {
   expect status(tab).starts_with("Bong.") and place_of(tab, ".fall") == (2, 5)
 }
 
+// The funnel's drawing is 30 to each side of its square's middle, and 30 above and below.
+fn is_on_the_funnel(point: Str) -> Bool {
+  numbers = point.words().list().filter_map(word => word.to_float())
+  (numbers[0] - 450.0).abs() <= 30.0 and (numbers[1] - 150.0).abs() <= 30.0
+}
+
+fn last_dot(tab: BrowserTab, selector: Str) -> Text {
+  (tab.attribute(css(selector), "d") else "").cut_last('M').1 else panic("there's no arc")
+}
+
+// The funnel is the first, second or third square of these.
+test "from any side, the arc ends against the funnel, before the swing and after the bong" {
+  (moves, way, waits) = each(
+    ("n e", Heading.e, "."),
+    ("n e e", Heading.e, ""),
+    ("n", Heading.e, ". ."),
+    ("n n e e e", Heading.s, ""),
+    ("n n e e e e", Heading.sw, ""),
+    ("n n e e e e s", Heading.w, ""),
+    ("s e", Heading.ne, "."),
+    (". . . . . e e e", Heading.n, ""),
+  )
+
+  tab = open_at(1, moves)
+  aim(tab, way.words)
+  aimed = last_dot(tab, ".dots.ahead")
+  expect is_on_the_funnel(aimed)
+  play(tab, "!{way.name} {waits}")
+  expect status(tab).starts_with("Bong.") and last_dot(tab, ".dots.behind") == aimed
+}
+
 test "a ball that's hit out to sea is said to be heading there" {
   tab = open_at(4, "!n .")
   expect status(tab) == "The ball is heading for the sea."

@@ -6,13 +6,14 @@ import ../rules/rally { Move }
 import ./chalk { Point, center }
 
 const dots_per_leg = 6
+const funnel_radius = 29.0
 
 // Where the figures hold their bats, from the middle of their squares.
 pub const bat_reach = 22.0
 pub const bat_height = 33.0
 
 // The ball is `progress` of the way along the leg that `flight` begins.
-pub data Shot { behind: List<Flight>, flight: Flight, ahead: Course, progress: F64, is_lost: Bool }
+pub data Shot { behind: Course, flight: Flight, ahead: Course, progress: F64, is_lost: Bool }
 
 pub fn shot_at(log: Logbook, playhead: F64, considered: Move) -> Shot? {
   turn = playhead.floor().to_int_clamped(0, log.moves.size)
@@ -24,9 +25,11 @@ pub fn shot_at(log: Logbook, playhead: F64, considered: Move) -> Shot? {
     :held => return none
   }
 
-  behind = List
+  legs = List
     .filled_by(flight.flown, leg => turn - flight.flown + leg)
     .filter_map(past => leg_in(log, past))
+  ground = log.pages[turn].deck.ground_at(flight.at)
+  behind = Course { legs, ends_at_funnel: ground == :funnel }
 
   // While a turn plays out, the course allows for the move that was made in it.
   move = if playhead == F64(log.turn) { considered } else { log.moves.get(turn) else Move.wait }
@@ -36,7 +39,7 @@ pub fn shot_at(log: Logbook, playhead: F64, considered: Move) -> Shot? {
 
 // A lost ball lies where it fell.
 pub fn Shot.ball(self) -> Point {
-  if @is_lost { shadow_on(@flight, @progress) } else { point_on(@flight, @progress) }
+  if @is_lost { shadow_on(@flight, @progress) } else { point_along(@ahead, 0, @progress) }
 }
 
 fn leg_in(log: Logbook, turn: Int) -> Flight? {
@@ -59,12 +62,22 @@ pub fn point_on(leg: Flight, progress: F64) -> Point {
   shadow_on(leg, progress).moved(sideways, -hump - share.abs() * bat_height)
 }
 
+// On a leg that ends at the funnel, the ball comes down against the funnel's near side.
+fn point_along(course: Course, index: Int, progress: F64) -> Point {
+  leg = course.legs[index]
+  free = point_on(leg, progress)
+  if not course.ends_at_funnel or index + 1 < course.legs.size { return free }
+  side = center(leg.onward().at).moved(F64(-leg.heading.dx) * funnel_radius, -12.0)
+  (above, share) = (point_on(leg, 1.0), progress * progress)
+  free.moved((side.x - above.x) * share, (side.y - above.y) * share)
+}
+
 // Path data in which each dot is a line of no length.
-pub fn dots(legs: [Flight]) -> Text {
+pub fn dots(course: Course) -> Text {
   var path = ""
-  for leg in legs {
+  for leg in 0..course.legs.size {
     for dot in 1..=dots_per_leg {
-      path += "M{point_on(leg, F64(dot) / F64(dots_per_leg)).pair()} h0 "
+      path += "M{point_along(course, leg, F64(dot) / F64(dots_per_leg)).pair()} h0 "
     }
   }
 
