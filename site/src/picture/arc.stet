@@ -19,8 +19,10 @@ pub view StruckBall(shot: Shot) {
   <Arc ahead={shot.ahead} behind={shot.behind}/>
   if shot.is_lost {
     <g class="fall" transform={@ground.translation()}>
-      <ellipse cy="8" rx="24" ry="10"/>
-      <ellipse cy="8" rx="40" ry="18" opacity="0.5"/>
+      if shot.is_over_sea {
+        <ellipse cy="8" rx="24" ry="10"/>
+        <ellipse cy="8" rx="40" ry="18" opacity="0.5"/>
+      }
       <path d="M-18 -14 l-9 -12 M0 -20 v-15 M18 -14 l9 -12"/>
     </g>
   } else {

@@ -1,5 +1,5 @@
 import test_tabs { css, open_tab, wait }
-import ../helpers { Silence, is_at, play }
+import ../helpers { Silence, is_at, play, sail_to }
 import ../speaker { Speaker }
 
 with test_tabs, Speaker = Silence {}
@@ -66,6 +66,20 @@ test "a lost ball is drawn where it fell" {
   tab = open_tab("/")
   play(tab, "!se . .")
   expect is_at(tab, ".fall", 4, 5) and tab.count(css(".ring")) == 0
+}
+
+test "a lost ball makes ripples at sea, and none on the planks or the funnel" {
+  (crossing, moves, x, y, ripples) = each(
+    (4, "w w w w !e . . . . . . .", 4, 0, 0),
+    (1, "n e !e .", 4, 1, 0),
+    (1, "!se . .", 4, 5, 2),
+  )
+
+  tab = open_tab("/")
+  sail_to(tab, crossing)
+  play(tab, moves)
+  expect is_at(tab, ".ball", x, y) and is_at(tab, ".fall", x, y)
+  expect tab.count(css(".fall ellipse")) == ripples
 }
 
 test "the ship leans with the tilt that has just happened" {

@@ -13,7 +13,7 @@ pub const bat_reach = 22.0
 pub const bat_height = 33.0
 
 // The ball is `progress` of the way along the leg that `flight` begins.
-pub data Shot { behind: Course, flight: Flight, ahead: Course, progress: F64, is_lost: Bool }
+pub data Shot { behind: Course, flight: Flight, ahead: Course, progress: F64, is_lost: Bool, is_over_sea: Bool }
 
 pub fn shot_at(log: Logbook, playhead: F64, considered: Move) -> Shot? {
   turn = playhead.floor().to_int_clamped(0, log.moves.size)
@@ -34,7 +34,7 @@ pub fn shot_at(log: Logbook, playhead: F64, considered: Move) -> Shot? {
   // While a turn plays out, the course allows for the move that was made in it.
   move = if playhead == F64(log.turn) { considered } else { log.moves.get(turn) else Move.wait }
   ahead = course_of(log.pages[turn], move) else Course {}
-  Shot { behind, flight, ahead, progress, is_lost: ball is :lost(_) }
+  Shot { behind, flight, ahead, progress, is_lost: ball is :lost(_), is_over_sea: ground == :sea }
 }
 
 // A lost ball lies where it fell.
