@@ -22,6 +22,7 @@ test "a ball that's hit off the top of the picture is pointed to, above the play
     expect status(tab).starts_with(line) and scene.y <= box.y <= scene.y + 12.0
     expect player.x < middle(box).0 < player.x + player.width
     expect not box.overlaps(tab.bounding_box(css(".tilts")))
+    expect not box.overlaps(tab.bounding_box(css(".mumble")))
     if line != "Plop" { play(tab, ".") }
   }
 
@@ -66,6 +67,8 @@ fn expect_ball_or_pointer(tab: BrowserTab, window: View, way: Heading) {
   expect depth(ball, picture) < 3.0
   expect 0.0 <= depth(box, picture) <= 12.0 and depth(box, screen) >= 0.0 and box.width >= 24.0
   expect not box.overlaps(tab.bounding_box(css(".tilts")))
+  mumble = tab.bounding_box(css(".mumble"))
+  expect not box.overlaps(mumble) and depth(mumble, scene) > -0.5
 
   // It lies along the ball's track, and points the way that the ball went.
   ground = if tab.count(css(".shadow")) == 0 { ball } else { tab.bounding_box(css(".shadow")) }
@@ -108,6 +111,29 @@ test "in each layout, whichever way the ball goes, it's in the picture or pointe
       }
 
       tab.press("r")
+    }
+  }
+}
+
+// These put the pointer as high as a side can have it, and in the way of some long words.
+test "the pointer keeps off the mumble as the ball leaves from near the top rail" {
+  set_time_limit(120s)
+  window = views[each(0..views.size)]
+  tab = open_at(window.width, window.height, 1, "")
+  for (crossing, stroll, ways) in [
+    (14, "n e", [Heading.e, :se]),
+    (3, ". w w w n n", [Heading.n, :nw]),
+  ] {
+    sail_to(tab, crossing)
+    play(tab, stroll)
+    for way in ways {
+      for move in ["!{way.name}", ".", "."] {
+        play(tab, move)
+        tab.scroll_by(css(".tilts"), 0.0, -2000.0)
+        expect_ball_or_pointer(tab, window, way)
+      }
+
+      for _ in 0..3 { tab.press("z") }
     }
   }
 }

@@ -53,6 +53,8 @@ svg:not(.sea) { z-index: 1 }
   animation: appear 1s;
 }
 
+.mumble.at-foot { top: auto; bottom: 0 }
+
 /* On a phone, the tips of the ship are cropped to leave more room for the deck.
    In a short window the picture shrinks, to leave room for the tilts and the buttons. */
 @media (max-width: 620px) {

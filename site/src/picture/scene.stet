@@ -104,7 +104,8 @@ view InTheAir() {
   }
 }
 
-// The words drift along the top of the picture, to stay above the sleeper.
+// The words drift along the top of the picture, to stay above the sleeper. They go to its foot
+// when the pointer may want their place.
 view Mumble() {
   live said = mumble(game.crossing, game.log, game.turn_shown)
   live sleeper = @instant.after.deck.pieces.first_where(piece => piece.kind == :sleeper)
@@ -112,6 +113,7 @@ view Mumble() {
 
   <p
     class="mumble of-sleeper"
+    class.at-foot={@struck?.is_leaving_at_the_top(@first_deck.ground[0].size) else false}
     key={@said}
     style.--letters="{@said.char_count()}"
     style.left="{@percent}%"

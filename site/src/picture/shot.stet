@@ -42,6 +42,13 @@ pub fn Shot.ball(self) -> Point {
   if @is_lost { shadow_on(@flight, @progress) } else { point_along(@ahead, 0, @progress) }
 }
 
+// Whether the ball is over or bound for a square that's off the deck, and no lower than its top row.
+// Only then can the pointer be near the top of the picture.
+pub fn Shot.is_leaving_at_the_top(self, columns: Int) -> Bool {
+  at = if @progress > 0.0 { @flight.onward().at } else { @flight.at }
+  at.y < 0 or (at.y == 0 and not (0 <= at.x < columns))
+}
+
 fn leg_in(log: Logbook, turn: Int) -> Flight? {
   log.pages[turn].flight_with(try log.moves.get(turn))
 }
