@@ -13,7 +13,14 @@ pub const bat_reach = 22.0
 pub const bat_height = 33.0
 
 // The ball is `progress` of the way along the leg that `flight` begins.
-pub data Shot { behind: Course, flight: Flight, ahead: Course, progress: F64, is_lost: Bool, is_over_sea: Bool }
+pub data Shot {
+  behind: Course,
+  flight: Flight,
+  ahead: Course,
+  progress: F64,
+  is_lost: Bool,
+  is_over_sea: Bool,
+}
 
 pub fn shot_at(log: Logbook, playhead: F64, considered: Move) -> Shot? {
   turn = playhead.floor().to_int_clamped(0, log.moves.size)
@@ -42,8 +49,8 @@ pub fn Shot.ball(self) -> Point {
   if @is_lost { shadow_on(@flight, @progress) } else { point_along(@ahead, 0, @progress) }
 }
 
-// Whether the ball is over or bound for a square that's off the deck, and no lower than its top row.
-// Only then can the pointer be near the top of the picture.
+// Whether the ball is over or bound for a square that's off the deck, and no lower than its top
+// row. Only then can the pointer be near the top of the picture.
 pub fn Shot.is_leaving_at_the_top(self, columns: Int) -> Bool {
   at = if @progress > 0.0 { @flight.onward().at } else { @flight.at }
   at.y < 0 or (at.y == 0 and not (0 <= at.x < columns))

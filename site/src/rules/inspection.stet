@@ -7,10 +7,11 @@ import ./logbook { Logbook }
 import ./rally { Move, Rally }
 import ./voyage { crossings }
 
-spec fn is_in_order(rally: Rally) -> Bool {
+pub spec fn is_in_order(rally: Rally) -> Bool {
   is_shipshape(rally.deck)
     and has_wedges_apart(rally.deck)
     and rally.spare_wedges >= 0
+    and rally.returns >= 0
     and (if rally.ball is :flying(flight) { 0 <= flight.flown <= 4 })
 }
 
@@ -41,7 +42,7 @@ pub proof fn play_stays_in_order(start: Start, log: Logbook, turn: Size) {
   }
 }
 
-proof fn a_turn_keeps_order(rally: Rally, move: Move, next: Rally) {
+pub proof fn a_turn_keeps_order(rally: Rally, move: Move, next: Rally) {
   require is_in_order(rally) and rally.after(move) == next
 
   claim is_in_order(next)

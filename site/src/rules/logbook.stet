@@ -108,6 +108,9 @@ pub fn Logbook.turn_to(edit self, turn: Int) {
 
 // How many turns, from the start, were played as the route has them.
 pub fn Logbook.turns_along(self, route: [Move]) -> Int {
+  claim 0 <= result <= min(@turn, route.size) and @moves[..result] == route[..result]
+  claim result == @turn or route.get(result) != @moves[result]
+
   for turn in 0..@turn {
     if route.get(turn) != @moves[turn] { return turn }
   }

@@ -3,6 +3,7 @@ import json { Json }
 import ./ball { Ball, Flight }
 import ./deck { Deck }
 import ./grid { Heading, Square, Tilt }
+import ./ways { completes }
 
 pub type Move = wait | step(Heading) | wedge(Heading) | swing(Heading)
 pub Move is Json
@@ -136,7 +137,14 @@ fn Rally.step_to(edit self, square: Square) {
 
 // The rally after all of these moves, or none if any is refused.
 pub fn Rally.after_all(self, moves: [Move]) -> Rally? {
+  claim completes(self, moves) == (result is some(end) and end.stage() == :complete)
+
   var rally = self
-  for move in moves { rally = try rally.after(move) }
+  for done, move in moves {
+    invariant completes(self, moves) == completes(rally, moves[done..])
+
+    rally = try rally.after(move)
+  }
+
   rally
 }

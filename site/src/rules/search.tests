@@ -1,4 +1,5 @@
 import ./grid { Heading }
+import ./plan { read_moves }
 import ./voyage { crossings }
 
 fn rally_in(crossing: Int, moves: Str) -> Rally {
@@ -6,7 +7,7 @@ fn rally_in(crossing: Int, moves: Str) -> Rally {
 }
 
 fn way_from(rally: Rally) -> List<Move>? {
-  var search = Search()
+  var search = Search(rally)
   search.shortest_way(rally)
 }
 
@@ -73,7 +74,7 @@ test "he agrees with a plain search, after any move from the serve on of each ro
   crossing = crossings[each(0..crossings.size)]
   route = crossing.route()
   serve = route.find_where(move => move is :swing(_)) else panic("a route has no serve")
-  var search = Search()
+  var search = Search(crossing.start())
   for turn in reverse serve..route.size {
     rally = crossing.start().after_all(route[..turn]) else panic("a move was refused")
     for next in preferred.filter_map(move => rally.after(move)) {
@@ -85,7 +86,7 @@ test "he agrees with a plain search, after any move from the serve on of each ro
 test "he agrees with a plain search before the serve, whatever he has already tried" {
   set_time_limit(120s)
   number = each(1, 2, 4)
-  var search = Search()
+  var search = Search(crossings[number - 1].start())
   for moves in ["", ".", "w", "w w .", ". . . . w", ". . . . . . .", "w . e . w . e ."] {
     rally = crossings[number - 1].start().after_all(read_moves(moves)) else continue
     expect search.shortest_way(rally) == plain_way_from(rally)
