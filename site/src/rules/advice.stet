@@ -58,6 +58,8 @@ pub fn Notes.advice_for(self, log: Logbook) -> Advice? {
   }
 
   proof each_page_is_reached(log)
+
+  // Each way that he gives or speaks of is the rest of one that's known from the start.
   proof a_plan_can_be_joined(log, log.turn, @route)
   proof a_plan_can_be_joined(log, log.turn, @plan)
   proof a_plan_can_be_joined(log, @last_chance, @plan)
@@ -80,6 +82,8 @@ pub fn Notes.after_thinking(self, moves: [Move]) -> Notes {
   var search = Search(@start)
   for turn in reverse known.moves.size + 1..moves.size + 1 {
     invariant search.start == @start
+
+    // No turn that he has passed over had a way.
     invariant if are_true(self) {
       every later in turn..moves.size + 1 { has_no_way(log.pages[later]) }
     }

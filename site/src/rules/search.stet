@@ -87,7 +87,6 @@ pub fn Search.shortest_way(edit self, rally: Rally) -> List<Move>? {
   fewest = turns_in_the_air(rally)
   most = if rally.stage() == :serving { fewest + horizon - 1 } else { fewest }
   for turns in fewest..most + 1 {
-    invariant @start == old @start
     invariant if is_in_order(rally) { takes_more_than(rally, turns - 1) }
 
     if @way_within(rally, turns) is some(way) { return way }
@@ -113,7 +112,6 @@ fn Search.way_within(edit self, rally: Rally, turns: Int) -> List<Move>? {
   if @dead_ends.get(position) is some(too_few) and turns <= too_few { return none }
 
   for tried, move in preferred {
-    invariant @start == old @start
     invariant every i in 0..tried { is_no_use(rally, preferred[i], turns) }
 
     if not is_worth_trying(rally, move, turns) { continue }
