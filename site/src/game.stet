@@ -145,7 +145,7 @@ pub fn sail_to(destination: Int) {
 }
 
 pub fn turn_to(turn: Int) {
-  claim @log.pages == old @log.pages and @log.first_helped == old @log.first_helped
+  claim @log.pages == old @log.pages and @log.helped == old @log.helped
   claim if 0 <= turn < @log.pages.size { @log.turn == turn }
 
   before = @log.turn

@@ -4,19 +4,34 @@ import ./rules/logbook { Logbook }
 import ./rules/rally { Move, Rally }
 
 // The positions aren't saved. They're played again, so only what the rules allow can come back.
-data Kept { moves: List<Move>, turn: Int, first_helped: Int? = none }
+// Older builds know only `first_helped`, so it's still written for a tab that has one open.
+data Kept { moves: List<Move>, turn: Int, first_helped: Int? = none, helped: List<Int>? = none }
 Kept is Json { is_saved = true }
 
+// An older save doesn't say which moves after the first were helped, so any might have been.
+// It's none if the save is spoiled.
+fn Kept.helped_moves(self) -> List<Int>? {
+  if @helped is some(helped) { return helped }
+  first = @first_helped else return some([])
+  if not (0 <= first < @moves.size) { return none }
+  List.filled_by(@moves.size - first, later => first + later)
+}
+
 fn to_text(log: Logbook) -> Text {
-  json.encode(Kept { moves: log.moves, turn: log.turn, first_helped: log.first_helped })
+  json.encode(Kept {
+    moves: log.moves,
+    turn: log.turn,
+    first_helped: log.helped.min(),
+    helped: log.helped,
+  })
 }
 
 fn from_text(start: Rally, text: Str) -> Logbook {
   claim result.pages[0] == start
 
   kept = json.try_decode<Kept>(text) else return Logbook(start)
-  Logbook.replayed(start, kept.moves, kept.turn, first_helped: kept.first_helped)
-    else Logbook(start)
+  helped = kept.helped_moves() else return Logbook(start)
+  Logbook.replayed(start, kept.moves, kept.turn, helped: helped) else Logbook(start)
 }
 
 pub proof fn a_rally_comes_back_as_it_was_left(log: Logbook) {

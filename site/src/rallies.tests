@@ -109,6 +109,9 @@ test "a save from before rallies were kept opens, and a spoiled rally costs noth
     `{"moves":[{"step":"s"}],"turn":2}`,
     `{"moves":[{"step":"s"}],"turn":-1}`,
     `{"moves":[{"step":"s"}],"turn":1,"first_helped":1}`,
+    `{"moves":[{"step":"s"}],"turn":1,"first_helped":-9000000000000000}`,
+    `{"moves":[{"step":"s"}],"turn":1,"helped":[1]}`,
+    `{"moves":[{"step":"s"}],"turn":1,"helped":[0,-1]}`,
     `{"moves":[{"step":"down"}],"turn":1}`,
     `{"moves":[{"step":"s"}`,
     "",
@@ -130,6 +133,19 @@ test "a save from before rallies were kept opens, and a spoiled rally costs noth
   expect score(tab)[2] == "1" and tab.is_enabled("Redo")
   tab.click("Chart")
   expect tab.texts(css(".best"))[0] == "★ 10 turns"
+}
+
+test "an older save counts as helped from its first helped move on" {
+  text = `{"moves":["wait","wait","wait","wait"],"turn":2,"first_helped":1}`
+  log = from_text(crossings[0].start(), text)
+  expect log.turn == 2 and log.helped == [1, 2, 3]
+}
+
+test "a save names each helped move, and the first of them for an older build" {
+  var log = Logbook(crossings[0].start())
+  for is_helped in [false, true, false, true] { expect log.play(:wait, is_helped: is_helped) }
+  expect to_text(log)
+    == `{"moves":["wait","wait","wait","wait"],"turn":4,"first_helped":1,"helped":[1,3]}`
 }
 
 test "a rally of three thousand turns comes back, and can be wiped back to its start" {

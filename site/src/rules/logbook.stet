@@ -1,49 +1,41 @@
 // Every turn of one rally, for undo and redo. There's no limit to how many it keeps.
 import ./rally { Move, Rally }
 
-// The pages after `turn` have been undone. Moves are only ever wiped from the end, so the place of
-// the first helped move is all that has to be known about help.
+// The pages after `turn` have been undone. `helped` has the place in `moves` of each one that was
+// made while the steward was showing the way.
 pub type Logbook {
   pub readonly pages: List<Rally>,
   pub readonly moves: List<Move>,
   pub readonly turn: Int,
-  pub readonly first_helped: Int?,
+  pub readonly helped: List<Int>,
 }
   claim 0 <= @turn <= @moves.size and @pages.size == @moves.size + 1
   claim every i, move in @moves { @pages[i].after(move) == @pages[i + 1] }
-  claim if @first_helped is some(first) { 0 <= first < @moves.size }
+  claim every place in @helped { 0 <= place < @moves.size }
 
 pub fn Logbook.new(take start: Rally) -> Logbook {
-  claim result.pages == [start] and result.first_helped is none
+  claim result.pages == [start] and result.helped.is_empty()
 
-  Logbook { pages: [start], moves: [], turn: 0, first_helped: none }
+  Logbook { pages: [start], moves: [], turn: 0, helped: [] }
 }
 
 // The logbook that has these moves, open at this turn. It's none if there's no such logbook.
-pub fn Logbook.replayed(
-  start: Rally,
-  moves: [Move],
-  turn: Int,
-  first_helped: Int? = none,
-) -> Logbook? {
+pub fn Logbook.replayed(start: Rally, moves: [Move], turn: Int, helped: [Int] = []) -> Logbook? {
   claim if result is some(log) {
-    log.pages[0] == start
-      and log.moves == moves
-      and log.turn == turn
-      and log.first_helped == first_helped
+    log.pages[0] == start and log.moves == moves and log.turn == turn and log.helped == helped
   }
 
   claim every kept: Logbook {
     if kept.pages[0] == start
         and kept.moves == moves
         and kept.turn == turn
-        and kept.first_helped == first_helped {
+        and kept.helped == helped {
       result == kept
     }
   }
 
   if not (0 <= turn <= moves.size) { return none }
-  if first_helped is some(first) and not (0 <= first < moves.size) { return none }
+  if not helped.all(place => 0 <= place < moves.size) { return none }
   var log = Logbook(start)
   for done, move in moves {
     invariant log.turn == done and log.moves == moves[..done] and log.pages[0] == start
@@ -54,15 +46,13 @@ pub fn Logbook.replayed(
     if not log.play(move) { return none }
   }
 
-  Logbook { ..log, turn, first_helped }
+  Logbook { ..log, turn, helped }
 }
 
 pub fn Logbook.now(self) -> read Rally { @pages[@turn] }
 
 // Whether any of the first so many moves was made while the steward was showing the way.
-pub fn Logbook.has_help_within(self, turns: Int) -> Bool {
-  @first_helped is some(first) and first < turns
-}
+pub fn Logbook.has_help_within(self, turns: Int) -> Bool { @helped.any(place => place < turns) }
 
 // Returns false if the rules refuse the move.
 pub fn Logbook.play(edit self, move: Move, is_helped: Bool = false) -> Bool {
@@ -80,19 +70,13 @@ pub fn Logbook.play(edit self, move: Move, is_helped: Bool = false) -> Bool {
   }
 
   next = @now().after(move) else return false
-  first_helped: Int? = if @has_help_within(@turn) {
-    @first_helped
-  } else if is_helped {
-    @turn
-  } else {
-    none
-  }
-
+  turn = @turn
+  @helped.retain(place => place < turn)
+  if is_helped { @helped.push(turn) }
   @pages.truncate(@turn + 1)
   @moves.truncate(@turn)
   @pages.push(next)
   @moves.push(move)
-  @first_helped = first_helped
   @turn += 1
   true
 }
@@ -100,7 +84,7 @@ pub fn Logbook.play(edit self, move: Move, is_helped: Bool = false) -> Bool {
 // Turns to any page, or to the nearest that there is. Undo, redo and starting over all come here.
 pub fn Logbook.turn_to(edit self, turn: Int) {
   claim identical(@pages, old @pages) and identical(@moves, old @moves)
-  claim @first_helped == old @first_helped
+  claim @helped == old @helped
   claim if 0 <= turn < @pages.size { @turn == turn and @now() == (old @pages)[turn] }
 
   @turn = turn.clamp(0, @moves.size)
