@@ -117,6 +117,12 @@ fn take_turn(move: Move, is_helped: Bool) -> Bool {
   claim if result { @log.turn == old @log.turn + 1 } else { identical(@log, old @log) }
   claim if result { (old @log).now().after(move) == @log.now() }
   claim every earlier in 0..=old @log.turn { @log.pages[earlier] == (old @log.pages)[earlier] }
+  claim if (old @log.moves).get(old @log.turn) == move {
+    result and @log.moves == old @log.moves and @log.pages == old @log.pages
+  } else if result {
+    @log.moves.size == @log.turn
+  }
+
   claim if result {
     @log.has_help_within(@log.turn) == (is_helped or (old @log).has_help_within(old @log.turn))
   }

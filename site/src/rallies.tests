@@ -38,7 +38,7 @@ test "an unfinished rally and a lost one outlast the chart and a reload" {
   expect_bolster_bay_as_left(tab)
 }
 
-test "only a new move wipes turns, and no other button or key does" {
+test "only a move wipes turns, and no other button or key does" {
   set_time_limit(120s)
   tab = open_in_bolster_bay()
   for button in ["Mute", "Unmute", "How to play", "Close", "Chart", "Close", "Swing", "Wedge"] {
@@ -239,6 +239,7 @@ test "whatever two tabs do, each crossing opens as it was last changed" {
       :play(move) if seat.rally().refusal(move) is none => {
         make(tab, move)
         seat.memory = Memory { done: before.done + [move] }
+        if before.undone.first() == move { seat.memory.undone = before.undone[1..] }
       }
       :undo => {
         tab.press("z")

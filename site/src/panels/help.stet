@@ -46,7 +46,7 @@ view Rules() {
     </p>
     <p>
       <b>"To plan, "</b>
-      "point at any coming tilt, and see where things will be if you stand still. Step onto a wedge to pick it up. Undo as often as you like."
+      "point at any coming tilt, and see where things will be if you stand still. Step onto a wedge to pick it up. Undo as often as you like. If you make the move that Redo would bring back, you can still redo the turns after it."
     </p>
     <p>
       <b>"The steward "</b>

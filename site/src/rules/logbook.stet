@@ -54,12 +54,18 @@ pub fn Logbook.now(self) -> read Rally { @pages[@turn] }
 // Whether any of the first so many moves was made while the steward was showing the way.
 pub fn Logbook.has_help_within(self, turns: Int) -> Bool { @helped.any(place => place < turns) }
 
-// Returns false if the rules refuse the move.
+// Returns false if the rules refuse the move. If it's the one that a redo would bring back, the
+// undone turns after it are kept, and only its own help is judged afresh.
 pub fn Logbook.play(edit self, move: Move, is_helped: Bool = false) -> Bool {
   claim result == ((old self).now().refusal(move) is none)
   claim if result { @turn == old @turn + 1 } else { identical(self, old self) }
   claim if result { (old self).now().after(move) == @now() }
-  claim if result { @moves.size == @turn and @moves.last() == move }
+  claim if (old @moves).get(old @turn) == move {
+    result and @moves == old @moves and @pages == old @pages
+  } else if result {
+    @moves.size == @turn and @moves.last() == move
+  }
+
   claim every earlier in 0..=old @turn { @pages[earlier] == (old @pages)[earlier] }
   claim every earlier in 0..=old @turn {
     @has_help_within(earlier) == (old self).has_help_within(earlier)
@@ -69,14 +75,26 @@ pub fn Logbook.play(edit self, move: Move, is_helped: Bool = false) -> Bool {
     @has_help_within(@turn) == (is_helped or (old self).has_help_within(old @turn))
   }
 
+  // No move but this one gains or loses its help, for as long as it's kept.
+  claim if result {
+    every place in 0..@moves.size {
+      @helped.has(place) == (if place == old @turn { is_helped } else { (old @helped).has(place) })
+    }
+  }
+
   next = @now().after(move) else return false
   turn = @turn
-  @helped.retain(place => place < turn)
+  if @moves.get(turn) == move {
+    @helped.retain(place => place != turn)
+  } else {
+    @helped.retain(place => place < turn)
+    @pages.truncate(turn + 1)
+    @moves.truncate(turn)
+    @pages.push(next)
+    @moves.push(move)
+  }
+
   if is_helped { @helped.push(turn) }
-  @pages.truncate(@turn + 1)
-  @moves.truncate(@turn)
-  @pages.push(next)
-  @moves.push(move)
   @turn += 1
   true
 }

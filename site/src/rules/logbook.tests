@@ -11,7 +11,7 @@ test "the open page is always what the kept moves lead to" (actions: List<Action
     match step {
       :play(move) => if log.play(move) {
         kept.push(move)
-        undone.clear()
+        if undone.pop() != move { undone.clear() }
       }
       :undo => {
         log.turn_to(log.turn - 1)
@@ -24,7 +24,18 @@ test "the open page is always what the kept moves lead to" (actions: List<Action
     }
 
     expect start.after_all(kept) == log.now() and log.turns_along(kept) == kept.size
+    expect log.moves == kept + undone.reversed()
   }
+}
+
+test "undone turns outlast a move just when it's refused or the same" (second: Move) {
+  first = each(Move.wait, Move.step(:n), Move.step(:w), Move.wedge(:n), Move.swing(:n))
+  var log = Logbook(crossings[2].start())
+  expect log.play(first) and log.play(:wait)
+  pages = copy log.pages
+  log.turn_to(0)
+  is_refused = not log.play(second)
+  expect if is_refused or second == first { log.pages == pages } else { log.moves == [second] }
 }
 
 test "undo goes all the way back from three thousand turns" {
@@ -46,15 +57,23 @@ test "a route is left at the first move that differs" {
   expect log.turns_along(read_moves("n . s e")) == 3
 }
 
-type Deed = wait(is_helped: Bool) | turn_to(u8)
+type Deed = wait(is_helped: Bool) | pace(is_helped: Bool) | turn_to(u8)
 
 test "a rally has help just while one of its moves is a helped one" (deeds: List<Deed>) {
   var log = Logbook(crossings[0].start()), helped = List<Bool>()
   for deed in deeds {
     match deed {
-      :wait(is_helped) => {
-        helped = helped[..log.turn] + [is_helped]
-        expect log.play(:wait, is_helped: is_helped)
+      :wait(is_helped) | :pace(is_helped) => {
+        step = Move.step(if log.now().deck.player.x == 0 { :e } else { :w })
+        move = if deed is :wait(_) { Move.wait } else { step }
+        later: List<Bool> = if log.moves.get(log.turn) == move {
+          helped[log.turn + 1..]
+        } else {
+          []
+        }
+
+        helped = helped[..log.turn] + [is_helped] + later
+        expect log.play(move, is_helped: is_helped)
       }
       :turn_to(turn) => log.turn_to(Int(turn) % log.pages.size)
     }
