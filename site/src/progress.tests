@@ -1,5 +1,6 @@
 import test_tabs { BrowserTab, css, open_blank_tab, open_tab }
-import ./helpers { Silence, exhaust, is_at, play, sail_to, score, status }
+import ./helpers { Silence, exhaust, is_at, make, play, sail_to, score, status }
+import ./rules/plan { read_moves }
 import ./speaker { Speaker }
 
 with test_tabs, Speaker = Silence {}
@@ -87,6 +88,50 @@ test "looking, undoing and redoing while he shows the way cost nothing" {
   expect exhaust(tab, "Redo") == 3
   click_all(tab, ["Show me, move by move", "Ask the steward for a hint"])
   play(tab, ". . . . . . .")
+  expect first_score(tab) == "★ 10 turns"
+}
+
+// Plays the first rally but for its last Wait, with help on some turns, and starts over.
+fn open_with_help_on(turns: [Int]) -> BrowserTab {
+  tab = open_tab("/")
+  tab.click("How am I doing?")
+  for done, move in read_moves(first_rally)[..9] {
+    if turns.has(done + 1) { tab.click("Show me where") }
+    make(tab, move)
+    if turns.has(done + 1) { tab.click("Show me where") }
+  }
+
+  tab.click("Start over")
+  tab
+}
+
+test "making one helped move again by hand clears its help, and no other's" {
+  helped: List<Int> = each([1], [1, 5], [5])
+  tab = open_with_help_on(helped)
+  play(tab, "!e")
+  if each(false, true) { tab.reload() }
+  expect exhaust(tab, "Redo") == 8
+  play(tab, ".")
+  expect first_score(tab) == (if helped.has(5) { "☆ 10 turns" } else { "★ 10 turns" })
+}
+
+test "a move that's made again while he shows the way is helped" {
+  tab = open_with_help_on([])
+  click_all(tab, ["Show me, move by move", "Do that", "That will be all"])
+  expect exhaust(tab, "Redo") == 8
+  play(tab, ".")
+  expect first_score(tab) == "☆ 10 turns"
+}
+
+test "a rally is scored when its last move is made again, and not when it's redone" {
+  tab = open_with_help_on([1])
+  expect exhaust(tab, "Redo") == 9
+  play(tab, ".")
+  tab.click("Start over")
+  play(tab, "!e")
+  expect exhaust(tab, "Redo") == 9 and first_score(tab) == "☆ 10 turns"
+  tab.click("Undo")
+  play(tab, ".")
   expect first_score(tab) == "★ 10 turns"
 }
 
