@@ -192,40 +192,53 @@ test "a rally that couldn't be saved gives way to a later change, in this tab or
 }
 
 test "a press that changes nothing doesn't replace another tab's rally" {
-  (first, second) = (open_tab("/"), open_tab("/"))
-  play(second, "n .")
-  for key in ["z", "y", "r", "w"] { first.press(key) }
-  first.click("Swing")
-  for number in [2, 1] { sail_to(first, number) }
-  expect score(first)[2] == "2"
+  tab = open_tab("/")
+  later = `{"moves":[{"step":"n"},"wait"],"turn":2}`
+  tab.store(:local, "rally/Little Yawning", later, is_heard: false)
+  tab.press(each("z", "y", "r", "w"))
+  tab.click("Swing")
+  for number in [2, 1] { sail_to(tab, number) }
+  expect score(tab)[2] == "2"
 }
 
-// A rally as its player remembers it.
+// A rally as its player remembers it. There's just one for a crossing, whichever tab it's played
+// in.
 data Memory { done: List<Move> = [], undone: List<Move> = [] }
 
-// One tab, and the rally that it should be showing.
-data Seat { tab: BrowserTab, index: Int = 0, memory: Memory = Memory {} }
-
-fn Seat.rally(self) -> Rally {
-  crossings[@index].start().after_all(@memory.done) else panic("a move was refused")
+fn Memory.rally(self, index: Int) -> Rally {
+  crossings[index].start().after_all(@done) else panic("a move was refused")
 }
 
-fn Seat.expect_as_remembered(self) {
+// One tab, and the crossing that it should be on.
+data Seat { tab: BrowserTab, index: Int = 0 }
+
+fn Seat.expect_to_show(self, memory: Memory) {
   expect @tab.is_visible("Crossing {@index + 1} of 15")
-  expect score(@tab)[2] == "{@memory.done.size}"
-  expect deck_shown(@tab) == words.for_deck(@rally().deck)
-  expect @tab.is_disabled("Redo") == @memory.undone.is_empty()
+  expect score(@tab)[2] == "{memory.done.size}"
+  expect deck_shown(@tab) == words.for_deck(memory.rally(@index).deck)
+  expect @tab.is_disabled("Redo") == memory.undone.is_empty()
 }
 
-type Deed = play(Move) | undo | redo | start_over | sail(Int) | reload | change_tabs
+// With `come_back`, a visit that the tab didn't hear of has added a turn, and then a key is
+// pressed.
+type Deed =
+  | play(Move)
+  | undo
+  | redo
+  | start_over
+  | sail(Int)
+  | reload
+  | change_tabs
+  | come_back(key: Text)
 
 // With only three crossings, the two tabs often meet.
 const moves: List<Deed> = read_moves(". . n e s w +n +w !e !sw").map(move => Deed.play(move))
 const voyaging: List<Deed> = [:sail(0), :sail(1), :sail(2), :reload, :change_tabs, :change_tabs]
-const deeds: List<Deed> = moves + voyaging + [:undo, :undo, :redo, :start_over]
+const returns: List<Deed> = ["z", "y", "r", "space"].map(key => Deed.come_back(key))
+const deeds: List<Deed> = moves + voyaging + returns + [:undo, :undo, :redo, :start_over]
 
 // Opening a tab is slow, so this takes a few long walks in place of many short ones.
-test "whatever two tabs do, each crossing opens as it was last changed" {
+test "whatever two tabs do, both show each rally as it was left, and only a new move wipes turns" {
   set_time_limit(120s)
   var seats = [Seat { tab: open_tab("/") }, Seat { tab: open_tab("/") }]
   var kept = [Memory {}, Memory {}, Memory {}], last_sailed_to = 0
@@ -233,40 +246,46 @@ test "whatever two tabs do, each crossing opens as it was last changed" {
   for _ in 0..150 {
     deed = deeds[dice.below(deeds.size)]
     if deed == :change_tabs { seats.reverse() }
-    edit seat = seats[0]
-    (tab, before) = (seat.tab, copy seat.memory)
+    Seat { tab, index } = copy seats[0]
+    edit memory = kept[index]
+    before = copy memory
     match deed {
-      :play(move) if seat.rally().refusal(move) is none => {
+      :play(move) if before.rally(index).refusal(move) is none => {
         make(tab, move)
-        seat.memory = Memory { done: before.done + [move] }
-        if before.undone.first() == move { seat.memory.undone = before.undone[1..] }
+        memory = Memory { done: before.done + [move] }
+        if before.undone.first() == move { memory.undone = before.undone[1..] }
       }
       :undo => {
         tab.press("z")
-        if seat.memory.done.pop() is some(move) { seat.memory.undone.insert(0, move) }
+        if memory.done.pop() is some(move) { memory.undone.insert(0, move) }
       }
       :redo => {
         tab.press("y")
-        if not before.undone.is_empty() { seat.memory.done.push(seat.memory.undone.remove(0)) }
+        if not before.undone.is_empty() { memory.done.push(memory.undone.remove(0)) }
       }
       :start_over => {
         tab.press("r")
-        seat.memory = Memory { undone: before.done + before.undone }
+        memory = Memory { undone: before.done + before.undone }
       }
-      :sail(index) if index != seat.index => {
-        sail_to(tab, index + 1)
-        seat = Seat { tab, index, memory: kept[index] }
-        last_sailed_to = index
+      :sail(other) if other != index => {
+        sail_to(tab, other + 1)
+        seats[0].index = other
+        last_sailed_to = other
       }
       :reload => {
         tab.reload()
-        seat = Seat { tab, index: last_sailed_to, memory: kept[last_sailed_to] }
+        seats[0].index = last_sailed_to
+      }
+      :come_back(key) if before.rally(index).refusal(:wait) is none => {
+        memory = Memory { done: before.done + [Move.wait] }
+        text = json.encode(Kept { moves: memory.done, turn: memory.done.size })
+        tab.store(:local, key_for(crossings[index].name), text, is_heard: false)
+        tab.press(key)
       }
       else => {}
     }
 
-    if deed is not :sail(_) | :reload and seat.memory != before { kept[seat.index] = seat.memory }
-    for each_seat in seats { each_seat.expect_as_remembered() }
+    for seat in seats { seat.expect_to_show(kept[seat.index]) }
   }
 
   // All that could be redone is still there too.
@@ -274,7 +293,6 @@ test "whatever two tabs do, each crossing opens as it was last changed" {
   for index, memory in kept {
     sail_to(reader, index + 1)
     expect exhaust(reader, "Redo") == memory.undone.size
-    seat = Seat { tab: reader, index, memory: Memory { done: memory.done + memory.undone } }
-    seat.expect_as_remembered()
+    Seat { tab: reader, index }.expect_to_show(Memory { done: memory.done + memory.undone })
   }
 }
