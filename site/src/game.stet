@@ -1,4 +1,5 @@
 // The crossing that's being played, and the move that the player is making up their mind about.
+import storage
 import ./progress
 import ./rallies
 import ./rules/course { course_of }
@@ -66,6 +67,24 @@ fn kept_log(at: Int) -> Logbook { rallies.reopen(crossings[at].name, starts[at].
 
 fn keep_log() { rallies.keep(@crossing.name, @log) }
 
+live other_tabs = storage.watch(rallies.key_prefix, on.outside_change: { _ = catch_up() })
+
+// Shows the rally as another tab or visit has left it, and returns false if none has changed it.
+// News can come late, so each move or undo asks too, and is dropped if the deck was out of date.
+fn catch_up() -> Bool {
+  claim result or identical(@log, old @log)
+
+  show(rallies.successor_to(@crossing.name, @log) else return false)
+  true
+}
+
+fn show(take opened: Logbook) {
+  @log = opened
+  @playhead = F64(@log.turn)
+  @aim = last_aim(@log)
+  settle()
+}
+
 // The bat stays aimed the way that it was last swung.
 fn last_aim(kept: Logbook) -> Heading {
   for move in reverse kept.moves[..kept.turn] {
@@ -103,7 +122,7 @@ pub fn pick(move: Move) {
 pub fn look_ahead(tilts: Size) { @tilts_ahead = tilts }
 
 pub fn play(move: Move) {
-  if not take_turn(move, watch.showing is not none) { return }
+  if catch_up() or not take_turn(move, watch.showing is not none) { return }
   keep_log()
   sound.start_of_turn(move)
   if @rally.stage() == :complete {
@@ -143,33 +162,36 @@ fn take_turn(move: Move, is_helped: Bool) -> Bool {
 pub fn sail_to(destination: Int) {
   watch.end()
   @index = destination
-  @log = kept_log(destination)
-  @playhead = F64(@log.turn)
-  @aim = last_aim(@log)
-  settle()
+  show(kept_log(destination))
   progress.record_visit(@crossing.name)
 }
 
 pub fn turn_to(turn: Int) {
-  claim @log.pages == old @log.pages and @log.helped == old @log.helped
-  claim if 0 <= turn < @log.pages.size { @log.turn == turn }
+  claim if catch_up returned false {
+    @log.pages == old @log.pages and @log.helped == old @log.helped
+  }
 
+  claim if catch_up returned false { @log.turn == max(0, min(turn, @log.pages.size - 1)) }
+
+  if catch_up() { return }
   before = @log.turn
   @log.turn_to(turn)
   settle()
-
-  // An undo with nothing to undo mustn't replace what another tab has saved.
   if @log.turn != before { keep_log() }
 }
 
 pub fn undo() {
-  claim @log.turn == max(old @log.turn - 1, 0) and @log.pages == old @log.pages
+  claim if catch_up returned false {
+    @log.turn == max(old @log.turn - 1, 0) and @log.pages == old @log.pages
+  }
 
   turn_to(@log.turn - 1)
 }
 
 pub fn redo() {
-  claim @log.turn == min(old @log.turn + 1, @log.moves.size) and @log.pages == old @log.pages
+  claim if catch_up returned false {
+    @log.turn == min(old @log.turn + 1, @log.moves.size) and @log.pages == old @log.pages
+  }
 
   turn_to(@log.turn + 1)
 }

@@ -152,9 +152,9 @@ test "a slower rally leaves ☆ alone, and a slow helped one has its turns but n
 test "a helped rally in one tab doesn't cost the ★ that another has just earned" {
   (first, second) = (open_tab("/"), open_tab("/"))
   first.click("Show me, move by move")
-  play(first, "!e . . . . . . . .")
   play(second, first_rally)
-  first.click("Do that")
+  click_all(first, ["Undo", "Do that"])
+  expect status(first).starts_with("Rally complete in 10 turns.")
   expect first_score(first) == "★ 10 turns" and first_score(second) == "★ 10 turns"
 }
 

@@ -26,12 +26,16 @@ fn to_text(log: Logbook) -> Text {
   })
 }
 
+// It's none if the save is spoiled.
+fn try_from_text(start: Rally, text: Str) -> Logbook? {
+  kept = try json.try_decode<Kept>(text)
+  Logbook.replayed(start, kept.moves, kept.turn, helped: try kept.helped_moves())
+}
+
 fn from_text(start: Rally, text: Str) -> Logbook {
   claim result.pages[0] == start
 
-  kept = json.try_decode<Kept>(text) else return Logbook(start)
-  helped = kept.helped_moves() else return Logbook(start)
-  Logbook.replayed(start, kept.moves, kept.turn, helped: helped) else Logbook(start)
+  try_from_text(start, text) else Logbook(start)
 }
 
 pub proof fn a_rally_comes_back_as_it_was_left(log: Logbook) {
@@ -44,8 +48,10 @@ data Unsaved { text: Text, in_place_of: Text? }
 var unsaved = Map<Text, Unsaved>()
 pub live are_all_saved = @unsaved.is_empty()
 
+pub const key_prefix = "rally/"
+
 // Each has its own key, so that neither damage to one nor another tab's save can cost the rest.
-fn key_for(crossing: Str) -> Text { "rally/{crossing}" }
+fn key_for(crossing: Str) -> Text { "{key_prefix}{crossing}" }
 
 pub fn keep(crossing: Str, log: Logbook) {
   (key, text) = (key_for(crossing), to_text(log))
@@ -66,4 +72,17 @@ pub fn reopen(crossing: Str, start: Rally) -> Logbook {
   }
 
   from_text(start, saved else return Logbook(start))
+}
+
+// What another tab or visit has saved in place of this rally. An erased or spoiled save isn't one.
+pub fn successor_to(crossing: Str, log: Logbook) -> Logbook? {
+  key = key_for(crossing)
+  saved = try Storage.get(:local, key)
+  if @unsaved.get(key) is some(held) and held.in_place_of == saved { return none }
+  _ = @unsaved.swap_remove(key)
+  if saved == to_text(log) { return none }
+
+  // An older build writes the same rally in other words.
+  kept = try try_from_text(log.pages[0], saved)
+  if kept == log { none } else { kept }
 }
