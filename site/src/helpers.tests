@@ -22,6 +22,14 @@ pub fn play(tab: BrowserTab, moves: Str) {
   wait(3s)
 }
 
+pub fn press_all(tab: BrowserTab, keys: Str) {
+  for key in keys.words() { tab.press(key) }
+  wait(3s)
+}
+
+// The direction whose button is lit.
+pub fn lit(tab: BrowserTab) -> Text? { tab.attribute(css(".pad .bright"), "aria-label") }
+
 pub fn status(tab: BrowserTab) -> Text { tab.texts(css(".report [role=status]")).join("") }
 
 // What the steward says while he watches, without the quotation marks.

@@ -1,14 +1,9 @@
-import test_tabs { BrowserTab, css, open_tab, wait }
-import ./helpers { Silence, is_at, play, sail_to, score, status }
+import test_tabs { css, open_tab }
+import ./helpers { Silence, is_at, play, press_all, sail_to, score, status }
 import ./rules/voyage { crossings }
 import ./speaker { Speaker }
 
 with test_tabs, Speaker = Silence {}
-
-fn press_all(tab: BrowserTab, keys: Str) {
-  for key in keys.words() { tab.press(key) }
-  wait(3s)
-}
 
 test "a rally can be played, undone and redone from the keyboard" {
   tab = open_tab("/")

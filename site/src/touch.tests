@@ -1,5 +1,5 @@
 import test_tabs { BrowserTab, css, open_blank_tab, open_tab, wait }
-import ./helpers { Silence, is_at, play, sail_to, score, status }
+import ./helpers { Silence, is_at, lit, play, sail_to, score, status }
 import ./rules/grid { Heading }
 import ./speaker { Speaker }
 
@@ -49,8 +49,6 @@ fn touch(tab: BrowserTab, target: Str, slip: F64) {
   tab.finger_up()
   wait(1s)
 }
-
-fn lit(tab: BrowserTab) -> Text? { tab.attribute(css(".pad .bright"), "aria-label") }
 
 test "a finger hits a shot exactly when it was already aimed, wherever and however it lands" {
   set_time_limit(120s)
