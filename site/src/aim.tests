@@ -1,6 +1,10 @@
 // Which way the bat is aimed, when nobody has aimed it on this turn.
+import random
 import test_tabs { BrowserTab, open_tab }
 import ./helpers { Silence, exhaust, lit, play, press_all, sail_to, score }
+import ./rules/grid { Heading }
+import ./rules/plan { read_moves }
+import ./rules/rally { Move }
 import ./speaker { Speaker }
 
 with test_tabs, Speaker = Silence {}
@@ -27,4 +31,76 @@ test "so does making the moves again in Lullaby Strait" {
   tab = start_over_and_reload(9, "+e s w s !se . .")
   press_all(tab, "w right down left down s space")
   expect score(tab)[2] == "5" and exhaust(tab, "Redo") == 2
+}
+
+// The bat can be raised on turns 0 to 4, and on turn 14.
+const two_swings = "w w n n !w s +w n . . . . . . !s ."
+const stops = [0, 3, 4, 4, 5, 14, 14, 16]
+
+type Means = undo_and_redo | start_over | same_moves | reload | chart | another_tab
+
+fn undo_or_redo(tab: BrowserTab, from: Int, to: Int) {
+  for _ in to..from { tab.press("z") }
+  for _ in from..to { tab.press("y") }
+}
+
+// A swing is made just as it's aimed.
+table keys_for(move: Move) -> Str {
+  :step(:n) => "up"
+  :step(:s) => "down"
+  :step(:w) => "left"
+  :wedge(_) => "w left"
+  :swing(_) => "s space"
+  else      => "space"
+}
+
+fn last_swing(moves: [Move]) -> Heading? {
+  moves.filter_map(move => if move is :swing(way) { way } else { none }).last()
+}
+
+test "however a turn is reached, the bat is aimed at its undone swing, or else as it last was" {
+  set_time_limit(120s)
+  (tab, moves) = (start_over_and_reload(15, two_swings), read_moves(two_swings))
+  other = open_tab("/")
+  var dice = random.new(each(1, 2, 3)), turn = 0, last_aimed = Heading.e
+  for _ in 0..30 {
+    (means, goal) = (Means.all[dice.below(Means.all.size)], stops[dice.below(stops.size)])
+    if goal == turn or (means == :same_moves and goal < turn) { continue }
+    match means {
+      :start_over => {
+        tab.press("r")
+        undo_or_redo(tab, 0, goal)
+      }
+      :same_moves => for move in moves[turn..goal] {
+        for key in keys_for(move).words() { tab.press(key) }
+      }
+      :another_tab => undo_or_redo(other, turn, goal)
+      else => undo_or_redo(tab, turn, goal)
+    }
+
+    if means == :reload { tab.reload() }
+    if means == :chart {
+      for number in [1, 15] { sail_to(tab, number) }
+    }
+
+    if means == :same_moves { last_aimed = last_swing(moves[turn..goal]) else last_aimed }
+    if means is :reload | :chart | :another_tab { last_aimed = last_swing(moves[..goal]) else :e }
+    turn = goal
+    expect score(tab)[2] == "{turn}"
+    if turn > 4 and turn != 14 { continue }
+
+    aim = if moves[turn] is :swing(way) { way } else { last_aimed }
+    tab.press("s")
+    expect lit(tab) == "Swing {aim.words}"
+    tab.press("escape")
+
+    // An arrow takes it from there, and it stays put when the bat is lowered.
+    if turn != 4 or dice.below(2) == 0 { continue }
+    for key in ["s", "up", "escape", "s"] { tab.press(key) }
+    last_aimed = :nw
+    expect lit(tab) == "Swing up and left"
+    for key in ["z", "y"] { tab.press(key) }
+  }
+
+  expect turn + exhaust(tab, "Redo") == moves.size
 }
