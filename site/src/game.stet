@@ -35,7 +35,8 @@ pub var index = progress.last_index()
 pub var log = kept_log(@index)
 pub var refusal: Refusal? = none
 var chosen_tool = Tool.step
-pub var aim = last_aim(@log)
+var last_aimed = last_aim(@log)
+var has_aimed_this_turn = false
 var pointed_move: Move? = none
 
 // Whether the last press was a finger's. It's noted on the way down, since not every browser's
@@ -54,6 +55,12 @@ pub live tool = if @rally.stage() == :on_the_bat { Tool.swing } else { @chosen_t
 pub live turn_shown = @playhead.floor().to_int_clamped(0, @log.turn)
 pub live is_still = @playhead == F64(@log.turn)
 pub live is_celebrating = @is_still and @rally.stage() == :complete
+
+// An undone swing comes first, so that a player who just hits makes it again and wipes nothing.
+pub live aim = match @log.moves.get(@log.turn) {
+  some(:swing(way)) if not @has_aimed_this_turn => way
+  else => @last_aimed
+}
 
 pub live considered = if @tool == :swing { Move.swing(@aim) } else { @pointed_move else Move.wait }
 pub live foreseen = @rally.foresee(@considered, @tilts_ahead)
@@ -81,7 +88,8 @@ fn catch_up() -> Bool {
 fn show(take opened: Logbook) {
   @log = opened
   @playhead = F64(@log.turn)
-  @aim = last_aim(@log)
+  @last_aimed = last_aim(@log)
+  @has_aimed_this_turn = false
   settle()
 }
 
@@ -94,8 +102,13 @@ fn last_aim(kept: Logbook) -> Heading {
   :e
 }
 
+fn aim_at(way: Heading) {
+  @last_aimed = way
+  @has_aimed_this_turn = true
+}
+
 pub fn point_at(move: Move?) {
-  if move is some(:swing(way)) { @aim = way } else { @pointed_move = move }
+  if move is some(:swing(way)) { aim_at(way) } else { @pointed_move = move }
 }
 
 pub fn note_press(is_finger: Bool) { @is_by_touch = is_finger }
@@ -112,7 +125,7 @@ pub fn pick(move: Move) {
   }
 
   if @is_by_touch and move is :swing(way) and way != @aim {
-    @aim = way
+    aim_at(way)
     @refusal = none
   } else {
     play(move)
@@ -151,7 +164,8 @@ fn take_turn(move: Move, is_helped: Bool) -> Bool {
     return false
   }
 
-  if move is :swing(way) { @aim = way }
+  if move is :swing(way) { @last_aimed = way }
+  @has_aimed_this_turn = false
 
   // The picture may still have been rewinding through turns that this move has replaced.
   @playhead = min(@playhead, F64(@log.turn - 1))
@@ -176,6 +190,7 @@ pub fn turn_to(turn: Int) {
   if catch_up() { return }
   before = @log.turn
   @log.turn_to(turn)
+  if @log.turn != before { @has_aimed_this_turn = false }
   settle()
   if @log.turn != before { keep_log() }
 }
