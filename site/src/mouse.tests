@@ -1,0 +1,89 @@
+// What the picture shows under a mouse that keeps still.
+import test_tabs { BrowserTab, css, open_tab, wait }
+import ./helpers { Silence, is_at, lit, play, press_all, sail_to, score }
+import ./speaker { Speaker }
+
+with test_tabs, Speaker = Silence {}
+
+fn open_in(crossing: Int, moves: Str) -> BrowserTab {
+  tab = open_tab("/")
+  tab.set_frame_rate(4)
+  sail_to(tab, crossing)
+  play(tab, moves)
+  tab
+}
+
+fn click_where_it_is(tab: BrowserTab) {
+  tab.pointer_down()
+  tab.pointer_up()
+  wait(3s)
+}
+
+test "in Nocturne Bank, the arc shows that a second Step right would lose the ball" {
+  tab = open_in(13, "n e n n w +w !nw w w . . . e")
+  expect score(tab)[2] == "13" and is_at(tab, ".ring", 5, -1)
+}
+
+test "the ghosts allow for the button that was clicked, but after a key only once the mouse stirs" {
+  tab = open_in(1, "")
+  tab.point_at("Step right", 20.0, 20.0)
+  click_where_it_is(tab)
+  expect is_at(tab, ".foreseen.of-table", 3, 3)
+  press_all(tab, "z right")
+  expect is_at(tab, ".foreseen.of-table", 3, 2)
+  if each(true, false) { tab.point_at("Step right", 21.0, 20.0) } else { tab.pointer_down() }
+  expect is_at(tab, ".foreseen.of-table", 3, 3)
+}
+
+test "in Bolster Bay, the ghosts show that another click on the deck would pick the wedge up" {
+  tab = open_in(3, ". . w w")
+  tab.click("Wedge")
+  tab.click(css("[data-move='Wedge right'] rect"))
+  wait(3s)
+  expect score(tab)[2] == "5" and is_at(tab, ".foreseen.of-table", 2, 0)
+}
+
+test "in The Elevenses, the click that catches the ball aims it the way that another would hit" {
+  tab = open_in(8, "n n n e !e . . e s +e . . n w")
+  expect score(tab)[2] == "14" and lit(tab) == "Swing left" and is_at(tab, ".cross", -2, 1)
+  tab.hover("Undo")
+  expect lit(tab) == "Swing left"
+}
+
+test "with the bat raised, there's no arc while a click would only wait" {
+  tab = open_in(1, "")
+  tab.click("Swing")
+  tab.hover(each("Wait", css("[data-move='Wait'] rect")))
+  expect tab.count(css(".dots, .cross, .ring, .need b")) == 0 and lit(tab) == "Swing right"
+  tab.hover("Undo")
+  expect is_at(tab, ".cross", 4, 2)
+}
+
+test "while the keys play, the tilts slide under a resting mouse and it looks at none of them" {
+  tab = open_in(1, "")
+  tab.resize(1280, 800)
+  tab.set_reduced_motion(true)
+  tab.point_at(css(".tilts li:nth-child(4)"), 20.0, 20.0)
+  expect tab.texts(css(".looked-at .when")) == ["4"]
+  press_all(tab, "space")
+  expect tab.texts(css(".looked-at .when")) == ["next"]
+  tab.point_at(css(".tilts li:nth-child(4)"), 21.0, 20.0)
+  expect tab.texts(css(".looked-at .when")) == ["4"]
+}
+
+test "a lifted finger points at nothing, and nor does a mouse that's been left for it" {
+  tab = open_in(1, "")
+  if each(true, false) { tab.hover("Step right") }
+  tab.finger_down("Step right", 14.0, 14.0)
+  if each(true, false) { tab.finger_move("Step right", 18.0, 14.0) }
+  tab.finger_up()
+  wait(3s)
+  expect score(tab)[2] == "1" and is_at(tab, ".foreseen.of-table", 3, 2)
+}
+
+test "L looks further ahead from the move that the mouse is on" {
+  tab = open_in(1, "e")
+  tab.hover("Step right")
+  press_all(tab, "shift l")
+  expect is_at(tab, ".foreseen.of-table", 3, 3) and tab.texts(css(".looked-at .when")) == ["2"]
+}
