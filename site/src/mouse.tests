@@ -1,7 +1,16 @@
 // What the picture shows under a mouse that keeps still.
+import json { Json }
+import random
 import test_tabs { BrowserTab, css, open_tab, wait }
 import ./helpers { Silence, is_at, lit, play, press_all, sail_to, score }
+import ./picture/chalk { center }
+import ./picture/shot { dots }
+import ./poses { open_at }
+import ./rules/course { course_of }
+import ./rules/rally { Move, Rally }
+import ./rules/voyage { crossings }
 import ./speaker { Speaker }
+import ./words
 
 with test_tabs, Speaker = Silence {}
 
@@ -61,7 +70,6 @@ test "with the bat raised, there's no arc while a click would only wait" {
 
 test "while the keys play, the tilts slide under a resting mouse and it looks at none of them" {
   tab = open_in(1, "")
-  tab.resize(1280, 800)
   tab.set_reduced_motion(true)
   tab.point_at(css(".tilts li:nth-child(4)"), 20.0, 20.0)
   expect tab.texts(css(".looked-at .when")) == ["4"]
@@ -86,4 +94,63 @@ test "L looks further ahead from the move that the mouse is on" {
   tab.hover("Step right")
   press_all(tab, "shift l")
   expect is_at(tab, ".foreseen.of-table", 3, 3) and tab.texts(css(".looked-at .when")) == ["2"]
+}
+
+data Save { moves: List<Move>, turn: Int }
+Save is Json
+
+fn moves_made(tab: BrowserTab, crossing: Str) -> List<Move> {
+  text = tab.stored(:local, "rally/{crossing}") else return []
+  save = json.try_decode<Save>(text) else panic("the save is spoiled")
+  save.moves[..save.turn]
+}
+
+// Where the ghosts are, and the arc's path.
+type Picture = (List<Text>, Text?)
+
+fn drawn(tab: BrowserTab) -> Picture {
+  ghosts = List.filled_by(tab.count(css(".foreseen")), i => {
+    tab.attribute(css(":nth-child({i + 1} of .foreseen)"), "transform") else ""
+  })
+
+  arc = css(".dots.ahead")
+  (ghosts, if tab.count(arc) == 0 { none } else { tab.attribute(arc, "d") })
+}
+
+fn picture_of(move: Move, rally: Rally) -> Picture {
+  after = rally.after(move) else panic("the move was refused")
+  var ghosts = List<Text>()
+  for i, piece in after.deck.pieces {
+    if piece != rally.deck.pieces[i] { ghosts.push(center(piece.at).translation()) }
+  }
+
+  (ghosts, course_of(rally, move).map(course => dots(course)))
+}
+
+// Each walk follows a route, and on the way it strays by clicking again and again in one place.
+// That may be near a square's edge, where the ship's lean brings another square under the mouse.
+test "wherever the mouse has been left, a click makes the move that's drawn" {
+  set_time_limit(120s)
+  (number, is_on_deck) = (each(8, 13), each(true, false))
+  (tab, crossing) = (open_at(1280, 800, number, ""), crossings[number - 1])
+  var dice = random.new(number)
+  for done, move in crossing.route()[..15] {
+    if move is :swing(_) { tab.click("Swing") }
+    if move is :wedge(_) { tab.click("Wedge") }
+    name = words.for_move(move)
+    target = if is_on_deck { css("[data-move='{name}'] rect:first-of-type") } else { name }
+    box = tab.bounding_box(target)
+    shares = [0.12, 0.5, 0.88]
+    tab.point_at(target, box.width * shares[dice.below(3)], box.height * shares[dice.below(3)])
+    for _ in 0..3 {
+      (before, picture) = (moves_made(tab, crossing.name), drawn(tab))
+      click_where_it_is(tab)
+      made = moves_made(tab, crossing.name).get(before.size) else break
+      rally = crossing.start().after_all(before) else panic("a move was refused")
+      expect picture == picture_of(made, rally)
+    }
+
+    press_all(tab, "z ".repeat(moves_made(tab, crossing.name).size - done - 1))
+    expect moves_made(tab, crossing.name) == crossing.route()[..done + 1]
+  }
 }
