@@ -2,6 +2,7 @@
 import site
 import ./game
 import ./keys
+import ./mouse
 import ./panels/chart { Chart }
 import ./panels/controls { Controls }
 import ./panels/heading { CrossingHeading }
@@ -26,6 +27,7 @@ view Page() {
 
   <main
     class="dark slate"
+    on.mount={mouse.listen()}
     on.keydown={keys.press(event)}
     on.keyup={keys.release(event)}
     on.focusin={keys.forget_tab()}

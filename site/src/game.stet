@@ -10,6 +10,7 @@ import ./rules/logbook { Logbook }
 import ./rules/rally { Move, Refusal }
 import ./rules/voyage { crossings }
 import ./sound
+import ./spots { Spot }
 import ./watch
 
 const turn_ms = 620.0
@@ -37,7 +38,13 @@ pub var refusal: Refusal? = none
 var chosen_tool = Tool.step
 var last_aimed = last_aim(@log)
 var has_aimed_this_turn = false
-var pointed_move: Move? = none
+
+// Where the mouse is. That counts from when it moves or clicks, until a key or a finger plays.
+var mouse_spot: Spot? = none
+pub var is_by_mouse = false
+
+// What a finger has slid onto, until it's lifted.
+var touched_move: Move? = none
 
 // Whether the last press was a finger's. It's noted on the way down, since not every browser's
 // click says what made it.
@@ -62,7 +69,15 @@ pub live aim = match @log.moves.get(@log.turn) {
   else => @last_aimed
 }
 
-pub live considered = if @tool == :swing { Move.swing(@aim) } else { @pointed_move else Move.wait }
+live pointed_move = if @is_by_mouse and @mouse_spot is some(spot) {
+  @open_moves.first_where(move => spot.is_on(move, @rally.deck.player))
+} else {
+  @touched_move
+}
+
+// What Space would do, and what a click would do instead if the mouse is on a move.
+pub live ready_move = if @tool == :swing { Move.swing(@aim) } else { Move.wait }
+pub live considered = @pointed_move else @ready_move
 pub live foreseen = @rally.foresee(@considered, @tilts_ahead)
 pub live course_ahead = course_of(@rally, @considered)
 
@@ -102,21 +117,34 @@ fn last_aim(kept: Logbook) -> Heading {
   :e
 }
 
-fn aim_at(way: Heading) {
+pub fn aim_at(way: Heading) {
   @last_aimed = way
   @has_aimed_this_turn = true
 }
 
-pub fn point_at(move: Move?) {
-  if move is some(:swing(way)) { aim_at(way) } else { @pointed_move = move }
+// The bat stays aimed at a swing that has been under the mouse.
+fn aim_at_the_mouse() {
+  if @pointed_move is some(:swing(way)) { aim_at(way) }
 }
 
-pub fn note_press(is_finger: Bool) { @is_by_touch = is_finger }
+pub fn point_at(spot: Spot?, is_finger: Bool) {
+  if is_finger { @touched_move = none } else { @mouse_spot = spot }
+  aim_at_the_mouse()
+}
 
 // A finger that slips as it taps mustn't aim, or that same tap would hit.
-pub fn hover(move: Move, is_finger: Bool) {
-  if not (is_finger and move is :swing(_)) { point_at(move) }
+pub fn slide_on(move: Move, is_finger: Bool) {
+  if is_finger and move is not :swing(_) { @touched_move = move }
 }
+
+pub fn wake_mouse() {
+  @is_by_mouse = true
+  aim_at_the_mouse()
+}
+
+pub fn rest_mouse() { @is_by_mouse = false }
+
+pub fn note_press(is_finger: Bool) { @is_by_touch = is_finger }
 
 // A click or a tap on a move. A finger can't hover, so it aims a swing with a tap.
 pub fn pick(move: Move) {
@@ -220,16 +248,18 @@ pub fn objection_to(wanted: Tool) -> Refusal? {
 pub fn choose(wanted: Tool) {
   @refusal = objection_to(wanted)
   if @refusal is none { @chosen_tool = wanted }
-  @pointed_move = none
+  @touched_move = none
   @tilts_ahead = 1
+  aim_at_the_mouse()
 }
 
 // Drops whatever was half done when the deck changed.
 fn settle() {
   @chosen_tool = :step
-  @pointed_move = none
+  @touched_move = none
   @tilts_ahead = 1
   @refusal = none
+  aim_at_the_mouse()
 }
 
 task follow_the_logbook {

@@ -48,12 +48,15 @@ pub fn press(event: KeyEvent) {
   order = @listener.press(event, commands + unlisted) else return
   forget_tab()
 
+  // L only looks, so it can look further ahead from the move that the mouse is on.
+  if order != :look_further { game.rest_mouse() }
+
   // A key that's held down goes at the ship's pace.
   if event.repeat and not game.is_still { return }
   match order {
-    :arrow(way) if game.tool == :swing => game.point_at(:swing(game.aim.nudged(way)))
+    :arrow(way) if game.tool == :swing => game.aim_at(game.aim.nudged(way))
     :arrow(way) => game.play(game.tool.move(way))
-    :go_on => game.play(if game.tool == :swing { :swing(game.aim) } else { :wait })
+    :go_on => game.play(game.ready_move)
     :take_up(tool) => game.choose(tool)
     :look_further => game.look_ahead(game.tilts_ahead % game.tilts_shown + 1)
     :undo => game.undo()

@@ -40,10 +40,10 @@ view PadButton(way: Heading?) {
     class.unused={@is_unused}
     class.refused={game.rally.refusal(@move) is not none}
     aria-label={words.for_move(@move)}
-    class.bright={@move is :swing(_) and @move == game.considered}
+    class.bright={@move is :swing(_) and @move == game.ready_move}
     class.suggested={watch.next_move == @move}
-    on.pointermove={game.hover(@move, event.touch)}
-    on.pointerleave={game.point_at(none)}
+    on.pointerover={game.point_at(:button(way), event.touch)}
+    on.pointermove={game.slide_on(@move, event.touch)}
     on.click={game.pick(@move)}
   >
     if way is none { "Wait" } else { <Arrow heading={way}/> }

@@ -12,7 +12,8 @@ pub view Tilts() {
         <li
           class.looked-at={later + 1 == game.tilts_ahead}
           style.left="{later * 10}%"
-          on.pointerenter={game.look_ahead(later + 1)}
+          on.pointerenter={if event.touch or game.is_by_mouse { game.look_ahead(later + 1) }}
+          on.pointermove={game.look_ahead(later + 1)}
         >
           <span class="when">
             if later == 0 { "next" } else { "{later + 1}" }

@@ -1,9 +1,11 @@
 // Faint marks that help with the next move: where things will roll to, and where to click.
-import ../rules/ball { turns_to_bat, turns_to_bounce }
+import ../game
+import ../rules/ball { turns_to_bounce }
 import ../rules/course { course_of }
 import ../rules/deck { Deck }
-import ../rules/grid { Heading, Square }
+import ../rules/grid { Heading }
 import ../rules/rally { Move, Rally }
+import ../spots { squares_for }
 import ../words
 import ./chalk { center, corner, square_size }
 import ./figures { Figure, Wedge }
@@ -24,19 +26,16 @@ pub view Ghosts(deck: Deck, foreseen: Deck, facing: Int) {
   }
 }
 
-// The squares on which a click makes this move. A swing's are in a line, even if its course bends.
-fn squares_for(move: Move, player: Square) -> List<Square> {
-  match move {
-    :wait => [player]
-    :step(way) | :wedge(way) => [player.toward(way)]
-    :swing(way) => List.filled_by(turns_to_bat, i => player.toward(way, squares: i + 1))
-  }
-}
-
 pub view Target(move: Move, rally: Rally, ...g) {
   <g class="target" role="presentation" data-move={words.for_move(move)} ...>
-    for i, square in squares_for(move, rally.deck.player) key i {
-      <rect transform={corner(square).translation()} width={square_size} height={square_size}/>
+    // A square's element never moves to another, so the mouse can't change squares unannounced.
+    for square in squares_for(move, rally.deck.player) key (square.x, square.y) {
+      <rect
+        transform={corner(square).translation()}
+        width={square_size}
+        height={square_size}
+        on.pointerover={game.point_at(:square(square), event.touch)}
+      />
     }
     <Sign move={move} rally={rally}/>
   </g>

@@ -62,8 +62,7 @@ view OnDeck() {
     <Target
       move={move}
       rally={game.rally}
-      on.pointermove={game.hover(move, event.touch)}
-      on.pointerleave={game.point_at(none)}
+      on.pointermove={game.slide_on(move, event.touch)}
       on.click={game.pick(move)}
     />
   }
