@@ -7,22 +7,17 @@ from chromium import open_site
 TURN = "document.querySelector('.crossing dl div:last-child dd').textContent"
 
 
-def press(tab, label):
-    tab.run(f"""[...document.querySelectorAll("button")]
-      .find(it => (it.ariaLabel ?? it.textContent) == "{label}").click()""")
-
-
 class Back(unittest.TestCase):
     def test_an_earlier_visit_shows_the_turns_of_a_later_one(self):
         with open_site() as tab:
-            press(tab, "Step up")
+            tab.press("Step up")
             tab.run("window.isFirstVisit = true")
             tab.call("Page.navigate", url=f"{tab.address}icon.svg")
             tab.wait_until("location.pathname == '/icon.svg'")
             tab.call("Page.navigate", url=tab.address)
             tab.wait_for_the_page()
             for _ in range(6):
-                press(tab, "Wait")
+                tab.press("Wait")
 
             tab.run("history.back()")
             tab.wait_until("location.pathname == '/icon.svg'")
@@ -31,10 +26,10 @@ class Back(unittest.TestCase):
             tab.run("new Promise(requestAnimationFrame)")
             self.assertEqual(tab.run(TURN), "7")
 
-            press(tab, "Undo")
+            tab.press("Undo")
             tab.reload()
             self.assertEqual(tab.run(TURN), "6")
-            press(tab, "Redo")
+            tab.press("Redo")
             self.assertEqual(tab.run(TURN), "7")
 
 

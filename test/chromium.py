@@ -46,6 +46,10 @@ class Tab:
     def wait_for_the_page(self):
         self.wait_until("!window.isOld && !!document.querySelector('.controls')")
 
+    def press(self, label):
+        self.run(f"""[...document.querySelectorAll("button")]
+          .find(it => (it.ariaLabel ?? it.textContent) == "{label}").click()""")
+
     def reload(self):
         self.run("window.isOld = true; location.reload()")
         self.wait_for_the_page()

@@ -21,7 +21,8 @@ def photograph(*poses):
         for name, group in itertools.groupby(matches, key=lambda match: match[0]):
             boxes = [[round(float(number)) for number in box.split()] for _, box in group]
             right, bottom = max(x + w for x, _, w, _ in boxes), max(y + h for _, y, _, h in boxes)
-            rows = read_png(name, right, bottom)
+            with open(f"tmp/screenshots/{name}.png", "rb") as file:
+                rows = read_png(file.read(), right, bottom)
             for x, y, width, height in boxes:
                 assert x >= 0 and y >= 0, f"a match is outside {name}"
                 yield name, [row[x : x + width] for row in rows[y : y + height]]
@@ -32,12 +33,10 @@ def paeth(left, up, corner):
     return min(left, up, corner, key=lambda byte: abs(guess - byte))
 
 
-def read_png(name, right, bottom):
+def read_png(png, right, bottom):
     """Gives the top left of a screenshot, as rows of (red, green, blue)."""
-    with open(f"tmp/screenshots/{name}.png", "rb") as file:
-        png = file.read()
     width, height, depth, colors = struct.unpack_from(">IIBB", png, 16)
-    assert right <= width and bottom <= height, f"a match is outside {name}"
+    assert right <= width and bottom <= height, "a match is outside its screenshot"
     step = {(8, 2): 3, (8, 6): 4}[depth, colors]
     at, packed = 8, b""
     while at < len(png):

@@ -1,0 +1,87 @@
+#!/usr/bin/env python3
+"""Looks at the built site under high-contrast themes, which a page test can't turn on."""
+import base64
+import statistics
+import unittest
+
+from chromium import open_site
+from screenshots import read_png
+
+THEMES = ["light", "dark"]
+
+
+def use_theme(tab, theme):
+    """The theme is None for the ordinary look."""
+    media = {
+        "forced-colors": "active" if theme else "none",
+        "prefers-color-scheme": theme or "dark",
+        "prefers-reduced-motion": "reduce",
+    }
+    tab.call("Emulation.setEmulatedMedia", features=[{"name": k, "value": v} for k, v in media.items()])
+    tab.call("Emulation.setDeviceMetricsOverride", width=1280, height=800, deviceScaleFactor=1, mobile=False)
+
+
+def screenshot(tab, **options):
+    return base64.b64decode(tab.call("Page.captureScreenshot", **options)["data"])
+
+
+def luminance(pixel):
+    red, green, blue = (it / 3294 if it <= 10 else (it / 269 + 0.052) ** 2.4 for it in pixel)
+    return 0.2126 * red + 0.7152 * green + 0.0722 * blue
+
+
+def contrast(one, other):
+    """The ratio that WCAG uses. It asks for 4.5 in text, and 3 in anything else."""
+    return (max(one, other) + 0.05) / (min(one, other) + 0.05)
+
+
+def luminances(tab, selector):
+    box = tab.run(f"document.querySelector(`{selector}`).getBoundingClientRect().toJSON()")
+    clip = {key: round(box[key]) for key in ["x", "y", "width", "height"]}
+    png = screenshot(tab, clip={**clip, "scale": 1})
+    return [luminance(pixel) for row in read_png(png, clip["width"], clip["height"]) for pixel in row]
+
+
+def plain_pixels(tab, selector, ratio):
+    """How many of an element's pixels stand out from what's there without it."""
+    shown = luminances(tab, selector)
+    tab.run(f"document.querySelector(`{selector}`).style.opacity = 0")
+    hidden = luminances(tab, selector)
+    tab.run(f"document.querySelector(`{selector}`).style.opacity = ''")
+    return sum(contrast(*pair) >= ratio for pair in zip(shown, hidden))
+
+
+class Contrast(unittest.TestCase):
+    def test_the_marks_are_plain_to_see(self):
+        with open_site() as tab:
+            for theme in THEMES:
+                use_theme(tab, theme)
+                tab.open_rally("Little Yawning", ".")
+                for button in ["Show me, move by move", "Swing"]:
+                    tab.press(button)
+                for mark in [".dots.ahead", ".cross", ".ring", ".cue", ".foreseen.of-table", ".foreseen.of-sleeper"]:
+                    with self.subTest(theme=theme, mark=mark):
+                        self.assertGreater(plain_pixels(tab, mark, 4.5), 100)
+
+    def test_the_chosen_tool_and_the_aim_are_readable_and_stand_out(self):
+        with open_site() as tab:
+            for theme in THEMES:
+                use_theme(tab, theme)
+                tab.open_rally("Little Yawning", "")
+                tab.press("Swing")
+                for lit, unlit in [
+                    (".tools :nth-child(2)", ".tools :nth-child(1)"),
+                    ("[aria-label='Swing right']", "[aria-label='Swing left']"),
+                ]:
+                    with self.subTest(theme=theme, button=lit):
+                        pixels = luminances(tab, lit)
+                        ground = statistics.median(pixels)
+                        self.assertGreater(contrast(ground, statistics.median(luminances(tab, unlit))), 3)
+
+                        # The middle rows have the word or the arrow, and little of what's round the button.
+                        middle = pixels[len(pixels) // 3 : -len(pixels) // 3]
+                        self.assertGreater(sum(contrast(it, ground) >= 4.5 for it in middle), 30)
+
+
+if __name__ == "__main__":
+    unittest.main()
