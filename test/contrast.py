@@ -21,8 +21,14 @@ def use_theme(tab, theme):
     tab.call("Emulation.setDeviceMetricsOverride", width=1280, height=800, deviceScaleFactor=1, mobile=False)
 
 
-def screenshot(tab, **options):
-    return base64.b64decode(tab.call("Page.captureScreenshot", **options)["data"])
+def pose(tab, theme, crossing, moves, buttons):
+    """Opens a rally, presses some buttons, and waits until the page has nothing more to draw."""
+    use_theme(tab, theme)
+    tab.open_rally(crossing, moves)
+    for button in buttons:
+        tab.press(button)
+    tab.wait_until("""!document.body.textContent.includes("One moment") && !document.getAnimations().length
+      && ["grain", "dust"].every(it => performance.getEntriesByName(`${origin}/${it}.svg`).length)""")
 
 
 def luminance(pixel):
@@ -38,7 +44,7 @@ def contrast(one, other):
 def luminances(tab, selector):
     box = tab.run(f"document.querySelector(`{selector}`).getBoundingClientRect().toJSON()")
     clip = {key: round(box[key]) for key in ["x", "y", "width", "height"]}
-    png = screenshot(tab, clip={**clip, "scale": 1})
+    png = base64.b64decode(tab.call("Page.captureScreenshot", clip={**clip, "scale": 1})["data"])
     return [luminance(pixel) for row in read_png(png, clip["width"], clip["height"]) for pixel in row]
 
 
@@ -51,14 +57,33 @@ def plain_pixels(tab, selector, ratio):
     return sum(contrast(*pair) >= ratio for pair in zip(shown, hidden))
 
 
+# Each is a crossing, its moves and the buttons to press.
+SCREENS = [
+    ("Little Yawning", ".", ["Show me, move by move", "Swing"]),
+    ("Little Yawning", "!e . . . . . . . . .", []),
+    ("Forty Winks", "!n . .", []),
+    ("Port Reveille", "w w n n !w s", ["Wedge"]),
+    ("Port Reveille", "", ["Chart"]),
+    ("Port Reveille", "", ["How to play"]),
+]
+
+# The colors of every element, but for those that are drawn more boldly and have tests of their own.
+# Screenshots won't do, since a part that's painted again can come out a shade different.
+COLORS = """[...document.querySelectorAll("html, body, body *")]
+  .filter(it => !it.closest(".bright, [aria-pressed=true], .suggested, .foreseen rect"))
+  .map(it => ["color", "background", "borderColor", "outline", "boxShadow", "fill", "stroke", "opacity"]
+    .map(name => `${it.tagName} ${name}: ${getComputedStyle(it)[name]}`))
+  .flat()"""
+
+
 class Contrast(unittest.TestCase):
     def test_the_marks_are_plain_to_see(self):
         with open_site() as tab:
             for theme in THEMES:
-                use_theme(tab, theme)
-                tab.open_rally("Little Yawning", ".")
-                for button in ["Show me, move by move", "Swing"]:
-                    tab.press(button)
+                pose(tab, theme, "Little Yawning", ".", ["Show me, move by move", "Swing"])
+
+                # The faint cross that takes a click is under the bold one, and would pass for its ground.
+                tab.run("document.querySelectorAll('.target').forEach(it => it.style.opacity = 0)")
                 for mark in [".dots.ahead", ".cross", ".ring", ".cue", ".foreseen.of-table", ".foreseen.of-sleeper"]:
                     with self.subTest(theme=theme, mark=mark):
                         self.assertGreater(plain_pixels(tab, mark, 4.5), 100)
@@ -66,9 +91,7 @@ class Contrast(unittest.TestCase):
     def test_the_chosen_tool_and_the_aim_are_readable_and_stand_out(self):
         with open_site() as tab:
             for theme in THEMES:
-                use_theme(tab, theme)
-                tab.open_rally("Little Yawning", "")
-                tab.press("Swing")
+                pose(tab, theme, "Little Yawning", "", ["Swing"])
                 for lit, unlit in [
                     (".tools :nth-child(2)", ".tools :nth-child(1)"),
                     ("[aria-label='Swing right']", "[aria-label='Swing left']"),
@@ -81,6 +104,17 @@ class Contrast(unittest.TestCase):
                         # The middle rows have the word or the arrow, and little of what's round the button.
                         middle = pixels[len(pixels) // 3 : -len(pixels) // 3]
                         self.assertGreater(sum(contrast(it, ground) >= 4.5 for it in middle), 30)
+
+    def test_no_theme_recolors_anything_else(self):
+        with open_site() as tab:
+            for screen in SCREENS:
+                pose(tab, None, *screen)
+                ordinary = tab.run(COLORS)
+                for theme in THEMES:
+                    with self.subTest(screen=screen, theme=theme):
+                        pose(tab, theme, *screen)
+                        pairs = zip(ordinary, tab.run(COLORS), strict=True)
+                        self.assertIsNone(next((pair for pair in pairs if pair[0] != pair[1]), None))
 
 
 if __name__ == "__main__":
