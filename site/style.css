@@ -92,6 +92,18 @@ dialog h2 { min-width: 0; color: var(--yellow); font-size: 1.7rem }
 .of-wedge { color: var(--wood) }
 .of-sea { color: var(--blue) }
 
+/* A high-contrast theme would recolor the slate but not the chalk, so the page keeps its own colors
+   and draws more boldly. */
+@media (forced-colors: active) {
+  :root { forced-color-adjust: none }
+
+  button:is([aria-pressed="true"], .bright):enabled {
+    border-color: var(--yellow);
+    background: var(--yellow);
+    color: var(--slate);
+  }
+}
+
 @media (prefers-reduced-motion: reduce) {
   * { animation: none !important; transition: none !important }
 }

@@ -16,6 +16,11 @@
 .wipes { grid-column: 1 / -1; display: flex; gap: 6px }
 .wipes button { flex: auto }
 
+/* A lit button is solid yellow here, so the steward's blue stands clear of it. */
+@media (forced-colors: active) {
+  .suggested { box-shadow: 0 0 0 2px var(--slate), 0 0 0 5px var(--blue) }
+}
+
 /* In a short, narrow window, the buttons give up a row, so that the deck fits under the tilts. */
 @media (orientation: portrait) and (max-height: 680px), (orientation: landscape) and (width < 568px) {
   .controls { grid-template-columns: 1fr auto 1fr; gap: 6px }

@@ -5,3 +5,7 @@
 .target { color: var(--yellow); opacity: 0.5; cursor: pointer }
 .target:hover { opacity: 1 }
 .target rect { stroke: none; pointer-events: all }
+
+@media (forced-colors: active) {
+  .foreseen rect { stroke-width: 5; opacity: 1 }
+}
