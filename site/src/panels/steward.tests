@@ -1,5 +1,5 @@
 import test_tabs { BrowserTab, css, open_tab, wait }
-import ../helpers { Silence, ask, deck_shown, exhaust, play, said, sail_to, score, status }
+import ../helpers { Silence, ask, deck_shown, exhaust, is_at, play, said, sail_to, score, status }
 import ../rules/plan { read_moves }
 import ../speaker { Speaker }
 
@@ -170,4 +170,15 @@ test "keys don't play the game from behind the help" {
   expect tab.count(css("dialog")) == 0 and score(tab)[2] == "0"
   tab.press("up")
   expect score(tab)[2] == "1"
+}
+
+test "the hint for Sleepwalker's Reach names the square that the star's serve is aimed at" {
+  tab = open_in(12, "w +n s w !ne")
+  tab.click("Ask the steward for a hint")
+  expect tab.texts(css(".steward p")) == [
+    "“Mr. Fenn and the trolley take turns on the launch. While it's his turn, serve on the slant at the square above the gangway, from the bottom rail, with a wedge to keep the table out of the stern.”",
+  ]
+
+  // The gangway is at row 2 column 7.
+  expect is_at(tab, ".ring", 6, 0)
 }
