@@ -205,7 +205,7 @@ pub const crossings: List<Crossing> = [
       """,
     roll: "^>-v<-",
     solution: "w +n s w !ne . . . . . . . . .",
-    hint: "Mr. Fenn and the trolley take turns on the launch. While it's his turn, serve on the slant at its bow, from the bottom rail, with a wedge to keep the table out of the stern.",
+    hint: "Mr. Fenn and the trolley take turns on the launch. While it's his turn, serve on the slant at the square above the gangway, from the bottom rail, with a wedge to keep the table out of the stern.",
     dream: "…just popping out for some air…",
     last_word: "…have I been somewhere?…",
   },
