@@ -1,0 +1,24 @@
+import test_tabs { BoundingBox, css }
+import ../helpers { Silence }
+import ../poses { open_at }
+import ../speaker { Speaker }
+
+with test_tabs, Speaker = Silence {}
+
+fn is_within(part: BoundingBox, whole: BoundingBox, margin: F64) -> Bool {
+  whole.x + margin <= part.x
+    and part.x + part.width <= whole.x + whole.width - margin
+    and whole.y + margin <= part.y
+    and part.y + part.height <= whole.y + whole.height - margin
+}
+
+test "the ring round Mr. Fenn is whole" {
+  (width, height) = each((1280, 800), (375, 667))
+  tab = open_at(width, height, 1, "")
+  tab.click("How to play")
+  drawing = tab.bounding_box(css(".diagram .chalk"))
+
+  // A box leaves out the width of the chalk.
+  expect is_within(tab.bounding_box(css(".diagram .ring")), drawing, 2.0)
+  expect not tab.overflows_horizontally(css("dialog"))
+}
