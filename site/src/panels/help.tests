@@ -22,3 +22,13 @@ test "the ring round Mr. Fenn is whole" {
   expect is_within(tab.bounding_box(css(".diagram .ring")), drawing, 2.0)
   expect not tab.overflows_horizontally(css("dialog"))
 }
+
+test "no chalk drawing in the help or on the chart runs over its edge" {
+  (width, height) = each((1280, 800), (375, 667))
+  tab = open_at(width, height, 1, "")
+  tab.click(each("How to play", "Chart"))
+  drawings = tab.bounding_boxes(css("dialog svg"))
+  for part in tab.bounding_boxes(css("dialog svg :is(path, circle, ellipse, rect, text)")) {
+    expect drawings.any(drawing => is_within(part, drawing, 0.0))
+  }
+}
