@@ -1,4 +1,4 @@
-.diagram { display: grid; width: min(100%, 520px); margin-inline: auto }
+.diagram { display: grid; width: min(100%, 541px); margin-inline: auto }
 .diagram svg { position: relative; grid-area: 1 / 1; width: 100% }
 text { fill: currentColor; stroke: none; font-size: 24px; text-anchor: middle }
 .pages { display: grid; grid-template-columns: 3fr 2fr; gap: 16px 36px; align-items: start }

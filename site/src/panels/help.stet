@@ -16,6 +16,9 @@ const calm_deck = read_deck("@.TT.Z")
 const calm = Rally { roll: [:level], returns_needed: 1, deck: calm_deck }
 const serve: Course = course_of(calm, :swing(:e)) else panic("a swing has no course")
 
+// The ring is wider than its square, so there's a margin at each side.
+const view_box = "-12 -45 624 190"
+
 pub view Help(on.close) {
   <Dialog class="broad" aria-label="How to play" on.close={on.close()}>
     <header>
@@ -65,7 +68,7 @@ view Diagram() {
     role="img"
     aria-label="A shot that bounces on its third square, and reaches Mr. Fenn on its fifth"
   >
-    <svg class="chalk" viewBox="0 -45 600 185">
+    <svg class="chalk" viewBox={view_box}>
       <g class="of-player" transform={center(calm_deck.player).translation()}>
         <Player facing={1}/>
       </g>
@@ -80,7 +83,7 @@ view Diagram() {
         <text x={square * 100 + 50} y="135">"{square}"</text>
       }
     </svg>
-    <svg viewBox="0 -45 600 185">
+    <svg viewBox={view_box}>
       <Arc ahead={serve}/>
       <Ball at={point_on(serve.legs[0], 1.0)}/>
     </svg>
