@@ -32,12 +32,22 @@ pub fn Tool.move(self, way: Heading) -> Move {
   }
 }
 
+// The way that the player last aimed or swung, and whether they've aimed since reaching this turn.
+data Bat { last_aimed: Heading, is_aimed_afresh: Bool = false }
+
+// An undone swing comes first, so that a player who just hits makes it again and wipes nothing.
+fn Bat.aim(self, kept: Logbook) -> Heading {
+  match kept.moves.get(kept.turn) {
+    some(:swing(way)) if not @is_aimed_afresh => way
+    else => @last_aimed
+  }
+}
+
 pub var index = progress.last_index()
 pub var log = kept_log(@index)
 pub var refusal: Refusal? = none
 var chosen_tool = Tool.step
-var last_aimed = last_aim(@log)
-var has_aimed_this_turn = false
+var bat = Bat { last_aimed: last_aim(@log) }
 
 // Where the mouse is. That counts from when it moves or clicks, until a key or a finger plays.
 var mouse_spot: Spot? = none
@@ -62,12 +72,7 @@ pub live tool = if @rally.stage() == :on_the_bat { Tool.swing } else { @chosen_t
 pub live turn_shown = @playhead.floor().to_int_clamped(0, @log.turn)
 pub live is_still = @playhead == F64(@log.turn)
 pub live is_celebrating = @is_still and @rally.stage() == :complete
-
-// An undone swing comes first, so that a player who just hits makes it again and wipes nothing.
-pub live aim = match @log.moves.get(@log.turn) {
-  some(:swing(way)) if not @has_aimed_this_turn => way
-  else => @last_aimed
-}
+pub live aim = @bat.aim(@log)
 
 live pointed_move = if @is_by_mouse and @mouse_spot is some(spot) {
   @open_moves.first_where(move => spot.is_on(move, @rally.deck.player))
@@ -75,7 +80,7 @@ live pointed_move = if @is_by_mouse and @mouse_spot is some(spot) {
   @touched_move
 }
 
-// What Space would do, and what a click would do instead if the mouse is on a move.
+// The move that Space would make. The picture is drawn for it, unless another is pointed at.
 pub live ready_move = if @tool == :swing { Move.swing(@aim) } else { Move.wait }
 pub live considered = @pointed_move else @ready_move
 pub live foreseen = @rally.foresee(@considered, @tilts_ahead)
@@ -87,24 +92,29 @@ pub live open_moves = (Heading.all.map(way => @tool.move(way)) + [Move.wait]).fi
 
 fn kept_log(at: Int) -> Logbook { rallies.reopen(crossings[at].name, starts[at].rally) }
 
-fn keep_log() { rallies.keep(@crossing.name, @log) }
+fn keep_log() {
+  claim identical(@log, old @log)
+
+  rallies.keep(@crossing.name, @log)
+}
 
 live other_tabs = storage.watch(rallies.key_prefix, on.outside_change: { _ = catch_up() })
 
 // Shows the rally as another tab or visit has left it, and returns false if none has changed it.
 // News can come late, so each move or undo asks too, and is dropped if the deck was out of date.
 fn catch_up() -> Bool {
-  claim result or identical(@log, old @log)
+  claim if result { @log != old @log } else { identical(@log, old @log) }
 
   show(rallies.successor_to(@crossing.name, @log) else return false)
   true
 }
 
 fn show(take opened: Logbook) {
+  claim identical(@log, opened)
+
   @log = opened
   @playhead = F64(@log.turn)
-  @last_aimed = last_aim(@log)
-  @has_aimed_this_turn = false
+  @bat = Bat { last_aimed: last_aim(@log) }
   settle()
 }
 
@@ -117,10 +127,7 @@ fn last_aim(kept: Logbook) -> Heading {
   :e
 }
 
-pub fn aim_at(way: Heading) {
-  @last_aimed = way
-  @has_aimed_this_turn = true
-}
+pub fn aim_at(way: Heading) { @bat = Bat { last_aimed: way, is_aimed_afresh: true } }
 
 // The bat stays aimed at a swing that has been under the mouse.
 fn aim_at_the_mouse() {
@@ -148,11 +155,11 @@ pub fn note_press(is_finger: Bool) { @is_by_touch = is_finger }
 
 // A click or a tap on a move. A finger can't hover, so it aims a swing with a tap.
 pub fn pick(move: Move) {
-  claim if old @is_by_touch and move is :swing(way) and way != old @aim {
-    @aim == way and identical(@log, old @log)
+  claim if old @is_by_touch and move is :swing(way) and way != (old @bat).aim(old @log) {
+    @bat.aim(@log) == way and identical(@log, old @log)
   }
 
-  if @is_by_touch and move is :swing(way) and way != @aim {
+  if @is_by_touch and move is :swing(way) and way != @bat.aim(@log) {
     aim_at(way)
     @refusal = none
   } else {
@@ -192,8 +199,8 @@ fn take_turn(move: Move, is_helped: Bool) -> Bool {
     return false
   }
 
-  if move is :swing(way) { @last_aimed = way }
-  @has_aimed_this_turn = false
+  if move is :swing(way) { @bat.last_aimed = way }
+  @bat.is_aimed_afresh = false
 
   // The picture may still have been rewinding through turns that this move has replaced.
   @playhead = min(@playhead, F64(@log.turn - 1))
@@ -209,32 +216,30 @@ pub fn sail_to(destination: Int) {
 }
 
 pub fn turn_to(turn: Int) {
-  claim if catch_up returned false {
-    @log.pages == old @log.pages and @log.helped == old @log.helped
-  }
-
-  claim if catch_up returned false { @log.turn == max(0, min(turn, @log.pages.size - 1)) }
+  claim catch_up returned true or (@log.pages == old @log.pages and @log.helped == old @log.helped)
+  claim catch_up returned true or @log.turn == max(0, min(turn, @log.pages.size - 1))
 
   if catch_up() { return }
   before = @log.turn
   @log.turn_to(turn)
-  if @log.turn != before { @has_aimed_this_turn = false }
+  if @log.turn != before {
+    @bat.is_aimed_afresh = false
+    keep_log()
+  }
+
   settle()
-  if @log.turn != before { keep_log() }
 }
 
 pub fn undo() {
-  claim if catch_up returned false {
-    @log.turn == max(old @log.turn - 1, 0) and @log.pages == old @log.pages
-  }
+  claim catch_up returned true
+    or (@log.turn == max(old @log.turn - 1, 0) and @log.pages == old @log.pages)
 
   turn_to(@log.turn - 1)
 }
 
 pub fn redo() {
-  claim if catch_up returned false {
-    @log.turn == min(old @log.turn + 1, @log.moves.size) and @log.pages == old @log.pages
-  }
+  claim catch_up returned true
+    or (@log.turn == min(old @log.turn + 1, @log.moves.size) and @log.pages == old @log.pages)
 
   turn_to(@log.turn + 1)
 }
@@ -255,6 +260,8 @@ pub fn choose(wanted: Tool) {
 
 // Drops whatever was half done when the deck changed.
 fn settle() {
+  claim identical(@log, old @log)
+
   @chosen_tool = :step
   @touched_move = none
   @tilts_ahead = 1

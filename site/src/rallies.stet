@@ -76,6 +76,8 @@ pub fn reopen(crossing: Str, start: Rally) -> Logbook {
 
 // What another tab or visit has saved in place of this rally. An erased or spoiled save isn't one.
 pub fn successor_to(crossing: Str, log: Logbook) -> Logbook? {
+  claim if result is some(kept) { kept != log and kept.pages[0] == log.pages[0] }
+
   key = key_for(crossing)
   saved = try Storage.get(:local, key)
   if @unsaved.get(key) is some(held) and held.in_place_of == saved { return none }
