@@ -4,8 +4,6 @@ import unittest
 
 from chromium import open_site
 
-TURN = "document.querySelector('.crossing dl div:last-child dd').textContent"
-
 
 class Back(unittest.TestCase):
     def test_an_earlier_visit_shows_the_turns_of_a_later_one(self):
@@ -24,13 +22,13 @@ class Back(unittest.TestCase):
             tab.run("history.back()")
             tab.wait_until("window.isFirstVisit")
             tab.run("new Promise(requestAnimationFrame)")
-            self.assertEqual(tab.run(TURN), "7")
+            self.assertEqual(tab.turn(), 7)
 
             tab.press("Undo")
             tab.reload()
-            self.assertEqual(tab.run(TURN), "6")
+            self.assertEqual(tab.turn(), 6)
             tab.press("Redo")
-            self.assertEqual(tab.run(TURN), "7")
+            self.assertEqual(tab.turn(), 7)
 
 
 if __name__ == "__main__":

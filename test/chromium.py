@@ -11,7 +11,17 @@ import threading
 import time
 
 
-class Quiet(http.server.SimpleHTTPRequestHandler):
+class Host(http.server.SimpleHTTPRequestHandler):
+    """Serves the site, but hangs up on a request whose path has one of the words in `out_of_reach`."""
+
+    def __init__(self, *args, out_of_reach):
+        self.out_of_reach = out_of_reach
+        super().__init__(*args, directory=os.environ["SITE"])
+
+    def do_GET(self):
+        if not any(word in self.path for word in self.out_of_reach):
+            super().do_GET()
+
     def log_message(self, *_):
         pass
 
@@ -50,6 +60,12 @@ class Tab:
         self.run(f"""[...document.querySelectorAll("button")]
           .find(it => (it.ariaLabel ?? it.textContent) == "{label}").click()""")
 
+    def text(self, selector):
+        return self.run(f"document.querySelector(`{selector}`).textContent")
+
+    def turn(self):
+        return int(self.text(".crossing dl div:last-child dd"))
+
     def reload(self):
         self.run("window.isOld = true; location.reload()")
         self.wait_for_the_page()
@@ -65,9 +81,9 @@ class Tab:
 
 
 @contextlib.contextmanager
-def open_site():
-    """Gives a tab of the site, in a browser that has nothing saved."""
-    handler = functools.partial(Quiet, directory=os.environ["SITE"])
+def open_site(out_of_reach=()):
+    """Gives a tab of the site, in a browser that has nothing saved. A check may change `out_of_reach` as it goes."""
+    handler = functools.partial(Host, out_of_reach=out_of_reach)
     server = http.server.ThreadingHTTPServer(("127.0.0.1", 0), handler)
     threading.Thread(target=server.serve_forever, daemon=True).start()
     program = os.environ.get("CHROME_PATH") or shutil.which("chromium")

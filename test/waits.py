@@ -1,5 +1,6 @@
 #!/usr/bin/env python3
 """Times the steward in the built site, since a page test has no real worker and no real clock."""
+import time
 import unittest
 
 from chromium import open_site
@@ -43,6 +44,24 @@ class Waits(unittest.TestCase):
                     print(f"{crossing}, {moves}: {seconds:.2f} s, stalled for {stall:.2f} s")
                     self.assertEqual(said, answer)
                     self.assertLess(seconds, 5)
+
+    def test_he_answers_unasked_once_his_worker_can_be_fetched_again(self):
+        out_of_reach = {"worker"}
+        with open_site(out_of_reach) as tab:
+            tab.open_rally("Nod Point", "n .")
+            tab.press("How am I doing?")
+            time.sleep(5)
+            self.assertEqual(tab.text(".answer"), "“One moment…”")
+            tab.press("Wait")
+            self.assertEqual(tab.turn(), 3)
+
+            # His try for the new turn has to fail too, so that only a later one can answer.
+            time.sleep(1)
+            out_of_reach.clear()
+            start = time.monotonic()
+            tab.wait_until("!document.body.textContent.includes('One moment')")
+            self.assertLess(time.monotonic() - start, 5)
+            self.assertEqual(tab.text(".answer"), "“It can be done in 13 more turns. That would earn a star.”")
 
 
 if __name__ == "__main__":

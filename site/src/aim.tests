@@ -1,7 +1,7 @@
 // Which way the bat is aimed, when nobody has aimed it on this turn.
 import random
-import test_tabs { BrowserTab, open_tab }
-import ./helpers { Silence, exhaust, lit, play, press_all, sail_to, score }
+import test_tabs { BrowserTab, css, open_tab }
+import ./helpers { Silence, exhaust, is_at, lit, play, press_all, sail_to, score }
 import ./rules/grid { Heading }
 import ./rules/plan { read_moves }
 import ./rules/rally { Move }
@@ -103,4 +103,16 @@ test "however a turn is reached, the bat is aimed at its undone swing, or else a
   }
 
   expect turn + exhaust(tab, "Redo") == moves.size
+}
+
+test "a resting mouse doesn't aim the bat, but once it stirs, its aim outlasts its leaving" {
+  tab = open_tab("/")
+  tab.point_at("Step up", 20.0, 20.0)
+  tab.press("s")
+  expect lit(tab) == "Swing right"
+  tab.point_at("Swing up", 21.0, 20.0)
+  expect lit(tab) == "Swing up"
+  tab.point_at(css(".slate"), 4.0, 200.0)
+  press_all(tab, "space")
+  expect score(tab)[2] == "1" and is_at(tab, ".shadow", 1, 1)
 }

@@ -1,5 +1,5 @@
 import test_tabs { css, open_tab }
-import ./helpers { Silence, is_at, play, press_all, sail_to, score, status }
+import ./helpers { Silence, exhaust, is_at, play, press_all, sail_to, score, status }
 import ./rules/voyage { crossings }
 import ./speaker { Speaker }
 
@@ -121,4 +121,15 @@ test "after Tab, Space waits again once the player has gone back to the game" {
   expect score(tab)[2] == "2"
   press_all(tab, "space space")
   expect score(tab)[2] == "4"
+}
+
+test "L goes round the ten tilts, until a tool is chosen" {
+  tab = open_tab("/")
+  for (keys, tilt) in [("l ".repeat(9), "10"), ("l", "next"), ("l l", "3"), ("s", "next")] {
+    press_all(tab, keys)
+    expect tab.texts(css(".looked-at .when")) == [tilt]
+  }
+
+  press_all(tab, "space space ctrl+z ctrl+z ctrl+shift+z")
+  expect score(tab)[2] == "1" and exhaust(tab, "Redo") == 1
 }

@@ -84,3 +84,10 @@ test "a rally that couldn't be saved lasts until another tab saves one, and then
   for number in [2, 1] { sail_to(first, number) }
   expect turn(first) == "1" and first.is_disabled("Redo")
 }
+
+test "muting one tab mutes the other, and leaves its rally alone" {
+  first = open_tab("/")
+  play(first, "n")
+  open_tab("/").click("Mute")
+  expect first.is_visible("Unmute") and turn(first) == "1"
+}

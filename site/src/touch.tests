@@ -112,3 +112,44 @@ test "the line and the help say how a finger aims, and the buttons stay put betw
   tap_all(tab, ["How to play"])
   expect tab.has_text(css("dialog"), "Tap the direction that's already aimed to hit.")
 }
+
+test "a tilt that a finger has tapped stays looked at, until the next move" {
+  tab = open_tab("/")
+  tap_all(tab, ["Step right", css(".tilts li:nth-child(4)")])
+  expect tab.texts(css(".looked-at .when")) == ["4"]
+  tap_all(tab, ["Wait"])
+  expect tab.texts(css(".looked-at .when")) == ["next"]
+}
+
+test "after a tap the mouse can aim, while the line still speaks to the finger" {
+  tab = open_tab("/")
+  tap_all(tab, ["Swing"])
+  tab.hover("Swing down")
+  expect lit(tab) == "Swing down"
+  expect status(tab) == "Tap a direction to aim. Tap the one that's aimed to hit."
+  tap_all(tab, ["Swing down"])
+  expect score(tab)[2] == "1" and is_at(tab, ".shadow", 1, 3)
+}
+
+test "a finger that slides on a move shows it until it's lifted" {
+  tab = open_on_a_phone(1, "")
+  tap_all(tab, ["Step right"])
+  target = each("Step right", css("[data-move='Step right'] rect"))
+  tab.finger_down(target, 14.0, 14.0)
+  expect is_at(tab, ".foreseen.of-table", 3, 2)
+  tab.finger_move(target, 18.0, 14.0)
+  expect is_at(tab, ".foreseen.of-table", 3, 3)
+  tab.cancel_touch()
+  expect is_at(tab, ".foreseen.of-table", 3, 2)
+}
+
+test "with the ball on the bat, a finger that slides on Wait hides the arc, and a mouse doesn't" {
+  tab = open_on_a_phone(15, "w w n n !w s +w n . . . . . .")
+  tab.hover("Wait")
+  expect tab.count(css(".dots.ahead")) == 1
+  tab.finger_down("Wait", 14.0, 14.0)
+  tab.finger_move("Wait", 18.0, 14.0)
+  expect tab.count(css(".dots.ahead")) == 0
+  tab.finger_up()
+  expect tab.count(css(".dots.ahead")) == 1
+}
