@@ -1,6 +1,7 @@
 // The slate, and where everything goes on it.
 import site
 import ./game
+import ./hand
 import ./keys
 import ./mouse
 import ./panels/chart { Chart }
@@ -33,7 +34,7 @@ view Page() {
     on.focusin={keys.forget_tab()}
     on.pointerdown={
       keys.forget_tab()
-      game.note_press(event.touch)
+      hand.note_press(event.touch)
     }
   >
     <header>

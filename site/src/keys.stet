@@ -1,6 +1,8 @@
 // The keyboard.
 import widgets/shortcuts { Command }
-import ./game { Tool }
+import ./hand { Tool }
+import ./player
+import ./playhead
 import ./rules/grid { Heading }
 
 pub type Order = arrow(Heading) | go_on | take_up(Tool) | look_further | undo | redo | start_over
@@ -40,27 +42,27 @@ pub fn release(event: KeyEvent) {
 pub fn forget_tab() { @has_tabbed = false }
 
 pub fn press(event: KeyEvent) {
-  game.note_press(false)
+  hand.note_press(false)
   if event.key == " " and @has_tabbed { return }
 
   // Once the bunting is up, a fresh press of Space is left to the button that sails on.
-  if event.key == " " and not event.repeat and game.is_celebrating { return }
+  if event.key == " " and not event.repeat and playhead.is_celebrating { return }
   order = @listener.press(event, commands + unlisted) else return
   forget_tab()
 
   // L only looks, so it can look further ahead from the move that the mouse is on.
-  if order != :look_further { game.rest_mouse() }
+  if order != :look_further { hand.rest_mouse() }
 
   // A key that's held down goes at the ship's pace.
-  if event.repeat and not game.is_still { return }
+  if event.repeat and not playhead.is_still { return }
   match order {
-    :arrow(way) if game.tool == :swing => game.aim_at(game.aim.nudged(way))
-    :arrow(way) => game.play(game.tool.move(way))
-    :go_on => game.play(game.ready_move)
-    :take_up(tool) => game.choose(tool)
-    :look_further => game.look_ahead(game.tilts_ahead % game.tilts_shown + 1)
-    :undo => game.undo()
-    :redo => game.redo()
-    :start_over => game.turn_to(0)
+    :arrow(way) if hand.tool == :swing => hand.aim_at(hand.aim.nudged(way))
+    :arrow(way) => player.play(hand.tool.move(way))
+    :go_on => player.play(hand.ready_move)
+    :take_up(tool) => hand.choose(tool)
+    :look_further => hand.look_ahead(hand.tilts_ahead % hand.tilts_shown + 1)
+    :undo => player.undo()
+    :redo => player.redo()
+    :start_over => player.turn_to(0)
   }
 }

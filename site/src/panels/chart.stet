@@ -2,6 +2,7 @@
 import widgets/dialog { Dialog }
 import ../game
 import ../picture/lettering { Lettering }
+import ../player
 import ../progress
 import ../rules/crossing { Crossing }
 import ../rules/voyage { crossings }
@@ -32,7 +33,7 @@ pub view Chart(on.close) {
             aria-current={if index == game.index { "step" } else { "false" }}
             autofocus={index == game.index}
             on.click={
-              if index != game.index { game.sail_to(index) }
+              if index != game.index { player.sail_to(index) }
               on.close()
             }
           >

@@ -1,5 +1,8 @@
 // The line under the picture, which says how the rally stands.
 import ../game
+import ../hand
+import ../player
+import ../playhead
 import ../rules/voyage { crossings }
 import ../words
 
@@ -9,17 +12,17 @@ pub view Status(on.open_chart) {
       if game.rally.stage() == :complete {
         <span class="of-player">{words.for_rally(game.rally)}</span>
         " {words.for_par(game.rally.turn, game.crossing.fewest_turns())}"
-      } else if game.refusal is some(reason) {
+      } else if hand.refusal is some(reason) {
         <span class="of-trolley">{words.for_refusal(reason)}</span>
-      } else if game.tool == :wedge {
+      } else if hand.tool == :wedge {
         "Choose a square beside you for the wedge."
-      } else if game.tool == :swing and game.is_by_touch {
+      } else if hand.tool == :swing and hand.is_by_touch {
         if game.rally.stage() == :on_the_bat { "It's back on your bat. " }
         "Tap a direction to aim. Tap the one that's aimed to hit."
-      } else if game.tool == :swing and game.rally.stage() == :serving {
+      } else if hand.tool == :swing and game.rally.stage() == :serving {
         "Choose which way to hit. With the keys, the arrows aim and Space swings."
       } else {
-        {words.for_rally(game.rally, considered: game.considered)}
+        {words.for_rally(game.rally, considered: hand.considered)}
       }
     </p>
     // These take the focus only once the finish has been seen, so a key too many can't skip it.
@@ -27,14 +30,14 @@ pub view Status(on.open_chart) {
       if game.index + 1 < crossings.size {
         <button
           class="bright"
-          autofocus={game.is_celebrating}
-          on.click={game.sail_to(game.index + 1)}
+          autofocus={playhead.is_celebrating}
+          on.click={player.sail_to(game.index + 1)}
         >
           "Sail on"
         </button>
       } else {
         <p>"The anchor rattles down, and the voyage is over."</p>
-        <button class="bright" autofocus={game.is_celebrating} on.click={on.open_chart()}>
+        <button class="bright" autofocus={playhead.is_celebrating} on.click={on.open_chart()}>
           "Look back at the chart"
         </button>
       }

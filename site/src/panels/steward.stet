@@ -1,5 +1,6 @@
 // The steward gives a hint, keeps watch over the rally, and if he's pressed, shows the way.
 import ../game
+import ../player
 import ../watch { Showing }
 import ../words
 
@@ -45,11 +46,11 @@ view Answer() {
     "“{words.for_advice(watch.advice, game.rally, game.crossing.fewest_turns())}”"
   </p>
   if watch.advice is some(:no_way(turn)) {
-    <button class="bright" on.click={game.turn_to(turn)}>"Wipe back"</button>
+    <button class="bright" on.click={player.turn_to(turn)}>"Wipe back"</button>
   }
   if watch.next_move is some(move) {
     <p class="shown">"“{words.for_move(move)}, if I may suggest it.”"</p>
-    <button class="bright" on.click={game.play(move)}>"Do that"</button>
+    <button class="bright" on.click={player.play(move)}>"Do that"</button>
   } else if watch.cue is some(cue) {
     <p class="shown">"“{words.for_cue(cue)}”"</p>
   }

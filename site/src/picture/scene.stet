@@ -1,6 +1,9 @@
 // The whole picture. It's in layers, so the ship can lean while the sea and the ball don't.
 import ../game
+import ../hand
 import ../mumbles { mumble }
+import ../player
+import ../playhead
 import ../watch
 import ../words
 import ./arc { Arc, Ball, Marks, StruckBall }
@@ -18,16 +21,16 @@ import ./trimmings { Bunting, Trimmings }
 live first_deck = game.crossing.start().deck
 live middle = Point { x: 465.0, y: F64(@first_deck.ground.size * 50 - 10) }
 live view_box = "{@middle.moved(-575.0, -375.0).pair()} 1150 750"
-live instant = frame_at(game.log, game.playhead)
+live instant = frame_at(game.log, playhead.at)
 live lean = @instant.lean()
-live struck = shot_at(game.log, game.playhead, game.considered)
+live struck = shot_at(game.log, playhead.at, hand.considered)
 
-live aimed = if game.tool == :swing and game.is_still { game.course_ahead } else { none }
+live aimed = if hand.tool == :swing and playhead.is_still { hand.course_ahead } else { none }
 
-live shows_ghosts = game.is_still and (game.tilts_ahead > 1 or not game.rally.is_over())
+live shows_ghosts = playhead.is_still and (hand.tilts_ahead > 1 or not game.rally.is_over())
 
 pub view Scene() {
-  <div class="scene" class.looking-ahead={game.tilts_ahead > 1}>
+  <div class="scene" class.looking-ahead={hand.tilts_ahead > 1}>
     <Layers/>
     <Mumble/>
   </div>
@@ -49,21 +52,21 @@ view Layers() {
 }
 
 view OnDeck() {
-  <Smears log={game.log} playhead={game.playhead}/>
+  <Smears log={game.log} playhead={playhead.at}/>
   <Ship deck={@first_deck} lean={@lean}/>
   <Trimmings deck={@first_deck}/>
-  if game.is_celebrating { <Bunting rows={@first_deck.ground.size}/> }
+  if playhead.is_celebrating { <Bunting rows={@first_deck.ground.size}/> }
   <Company/>
   if @shows_ghosts {
-    <Ghosts deck={game.rally.deck} foreseen={game.foreseen} facing={-@instant.facing()}/>
+    <Ghosts deck={game.rally.deck} foreseen={hand.foreseen} facing={-@instant.facing()}/>
   }
   if @struck is some(struck) { <Marks ahead={struck.ahead}/> }
-  for move in game.open_moves key words.for_move(move) {
+  for move in hand.open_moves key words.for_move(move) {
     <Target
       move={move}
       rally={game.rally}
-      on.pointermove={game.slide_on(move, event.touch)}
-      on.click={game.pick(move)}
+      on.pointermove={hand.slide_on(move, event.touch)}
+      on.click={player.pick(move)}
     />
   }
   if @aimed is some(aimed) { <Marks ahead={aimed}/> }
@@ -80,7 +83,7 @@ view Company() {
   for i, piece in @deck.pieces key i {
     <g
       class="piece of-{piece.kind.name}"
-      class.leaving={piece != game.foreseen.pieces.get(i)}
+      class.leaving={piece != hand.foreseen.pieces.get(i)}
       transform={@instant.piece(i).translation()}
     >
       <Figure kind={piece.kind} shape={piece.shape} facing={-@instant.facing()}/>
@@ -106,7 +109,7 @@ view InTheAir() {
 // The words drift along the top of the picture, to stay above the sleeper. They go to its foot
 // when the pointer may want their place.
 view Mumble() {
-  live said = mumble(game.crossing, game.log, game.turn_shown)
+  live said = mumble(game.crossing, game.log, playhead.turn_shown)
   live sleeper = @instant.after.deck.pieces.first_where(piece => piece.kind == :sleeper)
   live percent = 10 + (@sleeper?.at.x else 0) * 10
 

@@ -1,0 +1,85 @@
+// What the player can do to the rally. The buttons, the deck and the keys all come here, so that
+// the hand, the picture and the sound keep in step with it.
+import storage
+import ./game { Outcome }
+import ./hand
+import ./playhead
+import ./rallies
+import ./rules/rally { Move }
+import ./sound
+import ./watch
+
+// A click or a tap on a move. A finger can't hover, so it aims a swing with a tap.
+pub fn pick(move: Move) {
+  claim if old hand.is_by_touch
+      and move is :swing(way)
+      and way != (old hand.bat).aim(old game.log) {
+    hand.bat.aim(game.log) == way and identical(game.log, old game.log)
+  }
+
+  if hand.is_by_touch and move is :swing(way) and way != hand.bat.aim(game.log) {
+    hand.aim_at(way)
+    hand.forget_refusal()
+  } else {
+    play(move)
+  }
+}
+
+pub fn play(move: Move) {
+  outcome = game.play(move, watch.showing is not none)
+  follow(outcome)
+  if outcome is :moved(_) { sound.start_of_turn(move) }
+}
+
+pub fn turn_to(turn: Int) { follow(game.turn_to(turn)) }
+
+pub fn undo() {
+  claim game.catch_up returned true
+    or (game.log.turn == max(old game.log.turn - 1, 0) and game.log.pages == old game.log.pages)
+
+  turn_to(game.log.turn - 1)
+}
+
+pub fn redo() {
+  claim game.catch_up returned true
+    or (game.log.turn == min(old game.log.turn + 1, game.log.moves.size)
+      and game.log.pages == old game.log.pages)
+
+  turn_to(game.log.turn + 1)
+}
+
+pub fn sail_to(destination: Int) {
+  watch.end()
+  game.sail_to(destination)
+  follow(:opened)
+}
+
+live other_tabs = storage.watch(rallies.key_prefix, on.outside_change: {
+  if game.catch_up() { follow(:opened) }
+})
+
+// Brings the hand and the picture into line with what has become of the rally.
+fn follow(outcome: Outcome) {
+  claim identical(game.log, old game.log)
+
+  match outcome {
+    :opened => {
+      hand.take_up_the_bat()
+      playhead.jump_to(game.log.turn)
+    }
+    :moved(move) => {
+      hand.note_move(move)
+
+      // The picture may still have been rewinding through turns that this move has replaced.
+      playhead.hold_back_to(game.log.turn - 1)
+    }
+    :turned => hand.note_new_turn()
+    :stayed => {}
+    :refused(move) => {
+      hand.note_refused(move)
+      return
+    }
+  }
+
+  hand.settle()
+}
