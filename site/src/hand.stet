@@ -1,8 +1,8 @@
 // The move that the player is making up their mind about.
+import ./bat
 import ./game
 import ./rules/course { course_of }
 import ./rules/grid { Heading }
-import ./rules/logbook { Logbook }
 import ./rules/rally { Move, Refusal }
 import ./spots { Spot }
 
@@ -23,20 +23,8 @@ pub fn Tool.move(self, way: Heading) -> Move {
   }
 }
 
-// The way that the player last aimed or swung, and whether they've aimed since reaching this turn.
-pub data Bat { last_aimed: Heading, is_aimed_afresh: Bool = false }
-
-// An undone swing comes first, so that a player who just hits makes it again and wipes nothing.
-pub fn Bat.aim(self, kept: Logbook) -> Heading {
-  match kept.moves.get(kept.turn) {
-    some(:swing(way)) if not @is_aimed_afresh => way
-    else => @last_aimed
-  }
-}
-
 pub var refusal: Refusal? = none
 var chosen_tool = Tool.step
-pub var bat = Bat { last_aimed: last_aim(game.log) }
 
 // Where the mouse is. That counts from when it moves or clicks, until a key or a finger plays.
 var mouse_spot: Spot? = none
@@ -53,7 +41,6 @@ pub var is_by_touch = false
 pub var tilts_ahead: Size = 1
 
 pub live tool = if game.rally.stage() == :on_the_bat { Tool.swing } else { @chosen_tool }
-pub live aim = @bat.aim(game.log)
 
 live pointed_move = if @is_by_mouse and @mouse_spot is some(spot) {
   @open_moves.first_where(move => spot.is_on(move, game.rally.deck.player))
@@ -62,7 +49,7 @@ live pointed_move = if @is_by_mouse and @mouse_spot is some(spot) {
 }
 
 // The move that Space would make. The picture is drawn for it, unless another is pointed at.
-pub live ready_move = if @tool == :swing { Move.swing(@aim) } else { Move.wait }
+pub live ready_move = if @tool == :swing { Move.swing(bat.aim()) } else { Move.wait }
 pub live considered = @pointed_move else @ready_move
 pub live foreseen = game.rally.foresee(@considered, @tilts_ahead)
 pub live course_ahead = course_of(game.rally, @considered)
@@ -71,29 +58,9 @@ pub live open_moves = (Heading.all.map(way => @tool.move(way)) + [Move.wait]).fi
   move => game.rally.refusal(move) is none
 )
 
-pub fn take_up_the_bat() { @bat = Bat { last_aimed: last_aim(game.log) } }
-
-pub fn note_move(move: Move) {
-  if move is :swing(way) { @bat.last_aimed = way }
-  note_new_turn()
-}
-
-pub fn note_new_turn() { @bat.is_aimed_afresh = false }
-
-// The bat stays aimed the way that it was last swung.
-fn last_aim(kept: Logbook) -> Heading {
-  for move in reverse kept.moves[..kept.turn] {
-    if move is :swing(way) { return way }
-  }
-
-  :e
-}
-
-pub fn aim_at(way: Heading) { @bat = Bat { last_aimed: way, is_aimed_afresh: true } }
-
 // The bat stays aimed at a swing that has been under the mouse.
 fn aim_at_the_mouse() {
-  if @pointed_move is some(:swing(way)) { aim_at(way) }
+  if @pointed_move is some(:swing(way)) { bat.aim_at(way) }
 }
 
 pub fn point_at(spot: Spot?, is_finger: Bool) {

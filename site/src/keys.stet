@@ -1,5 +1,6 @@
 // The keyboard.
 import widgets/shortcuts { Command }
+import ./bat
 import ./hand { Tool }
 import ./player
 import ./playhead
@@ -56,7 +57,7 @@ pub fn press(event: KeyEvent) {
   // A key that's held down goes at the ship's pace.
   if event.repeat and not playhead.is_still { return }
   match order {
-    :arrow(way) if hand.tool == :swing => hand.aim_at(hand.aim.nudged(way))
+    :arrow(way) if hand.tool == :swing => bat.aim_at(bat.aim().nudged(way))
     :arrow(way) => player.play(hand.tool.move(way))
     :go_on => player.play(hand.ready_move)
     :take_up(tool) => hand.choose(tool)

@@ -1,6 +1,7 @@
 // What the player can do to the rally. The buttons, the deck and the keys all come here, so that
-// the hand, the picture and the sound keep in step with it.
+// the hand, the bat, the picture and the sound keep in step with it.
 import storage
+import ./bat
 import ./game { Outcome }
 import ./hand
 import ./playhead
@@ -11,14 +12,15 @@ import ./watch
 
 // A click or a tap on a move. A finger can't hover, so it aims a swing with a tap.
 pub fn pick(move: Move) {
+  // `old` can't go back over a call that reads a var, so this asks the grip for its aim.
   claim if old hand.is_by_touch
       and move is :swing(way)
-      and way != (old hand.bat).aim(old game.log) {
-    hand.bat.aim(game.log) == way and identical(game.log, old game.log)
+      and way != (old bat.grip).aim(old game.log) {
+    bat.grip.aim(game.log) == way and identical(game.log, old game.log)
   }
 
-  if hand.is_by_touch and move is :swing(way) and way != hand.bat.aim(game.log) {
-    hand.aim_at(way)
+  if hand.is_by_touch and move is :swing(way) and way != bat.aim() {
+    bat.aim_at(way)
     hand.forget_refusal()
   } else {
     play(move)
@@ -58,22 +60,22 @@ live other_tabs = storage.watch(rallies.key_prefix, on.outside_change: {
   if game.catch_up() { follow(:opened) }
 })
 
-// Brings the hand and the picture into line with what has become of the rally.
+// Brings the hand, the bat and the picture into line with what has become of the rally.
 fn follow(outcome: Outcome) {
   claim identical(game.log, old game.log)
 
   match outcome {
     :opened => {
-      hand.take_up_the_bat()
+      bat.note_new_rally()
       playhead.jump_to(game.log.turn)
     }
     :moved(move) => {
-      hand.note_move(move)
+      bat.note_move(move)
 
       // The picture may still have been rewinding through turns that this move has replaced.
       playhead.hold_back_to(game.log.turn - 1)
     }
-    :turned => hand.note_new_turn()
+    :turned => bat.note_new_turn()
     :stayed => {}
     :refused(move) => {
       hand.note_refused(move)
