@@ -1,9 +1,7 @@
 // The slate, and where everything goes on it.
 import site
 import ./game
-import ./hand
 import ./keys
-import ./mouse
 import ./panels/chart { Chart }
 import ./panels/controls { Controls }
 import ./panels/heading { CrossingHeading }
@@ -13,6 +11,7 @@ import ./panels/steward { Steward }
 import ./panels/tilts { Tilts }
 import ./picture/lettering { Lettering }
 import ./picture/scene { Scene }
+import ./pointing
 import ./progress
 import ./rallies
 import ./speaker { Speaker, WebAudio }
@@ -28,13 +27,13 @@ view Page() {
 
   <main
     class="dark slate"
-    on.mount={mouse.listen()}
+    on.mount={pointing.listen()}
     on.keydown={keys.press(event)}
     on.keyup={keys.release(event)}
     on.focusin={keys.forget_tab()}
     on.pointerdown={
       keys.forget_tab()
-      hand.note_press(event.touch)
+      pointing.note_press(pointing.device_of(event))
     }
   >
     <header>

@@ -1,13 +1,9 @@
-// The move that the player is making up their mind about.
+// The tool that's in hand, the moves that it offers, and why the last try was refused.
 import ./bat
 import ./game
-import ./rules/course { course_of }
 import ./rules/grid { Heading }
 import ./rules/rally { Move, Refusal }
-import ./spots { Spot }
-
-// That's as long as a shot and its return take.
-pub const tilts_shown = 10
+import ./spots { Spot, squares_for }
 
 pub table Tool | label: Str {
   step         | "Step"
@@ -15,7 +11,9 @@ pub table Tool | label: Str {
   wedge        | "Wedge"
 }
 
-pub fn Tool.move(self, way: Heading) -> Move {
+// With no direction, any tool waits.
+pub fn Tool.move(self, direction: Heading?) -> Move {
+  way = direction else return :wait
   match self {
     :step => :step(way)
     :swing => :swing(way)
@@ -23,70 +21,26 @@ pub fn Tool.move(self, way: Heading) -> Move {
   }
 }
 
-pub var refusal: Refusal? = none
 var chosen_tool = Tool.step
-
-// Where the mouse is. That counts from when it moves or clicks, until a key or a finger plays.
-var mouse_spot: Spot? = none
-pub var is_by_mouse = false
-
-// What a finger has slid onto, until it's lifted.
-var touched_move: Move? = none
-
-// Whether the last press was a finger's. It's noted on the way down, since not every browser's
-// click says what made it.
-pub var is_by_touch = false
-
-// How many of the coming tilts the ghosts on deck look through.
-pub var tilts_ahead: Size = 1
+pub var refusal: Refusal? = none
 
 pub live tool = if game.rally.stage() == :on_the_bat { Tool.swing } else { @chosen_tool }
 
-live pointed_move = if @is_by_mouse and @mouse_spot is some(spot) {
-  @open_moves.first_where(move => spot.is_on(move, game.rally.deck.player))
-} else {
-  @touched_move
-}
-
-// The move that Space would make. The picture is drawn for it, unless another is pointed at.
+// The move that Space would make.
 pub live ready_move = if @tool == :swing { Move.swing(bat.aim()) } else { Move.wait }
-pub live considered = @pointed_move else @ready_move
-pub live foreseen = game.rally.foresee(@considered, @tilts_ahead)
-pub live course_ahead = course_of(game.rally, @considered)
 
 pub live open_moves = (Heading.all.map(way => @tool.move(way)) + [Move.wait]).filter(
   move => game.rally.refusal(move) is none
 )
 
-// The bat stays aimed at a swing that has been under the mouse.
-fn aim_at_the_mouse() {
-  if @pointed_move is some(:swing(way)) { bat.aim_at(way) }
+// A button always has a move, even if it would be refused. A square has only an open one.
+pub fn move_on(spot: Spot) -> Move? {
+  match spot {
+    :button(way) => @tool.move(way)
+    :square(square) =>
+      @open_moves.first_where(move => squares_for(move, game.rally.deck.player).has(square))
+  }
 }
-
-pub fn point_at(spot: Spot?, is_finger: Bool) {
-  if is_finger { @touched_move = none } else { @mouse_spot = spot }
-  aim_at_the_mouse()
-}
-
-// A finger that slips as it taps mustn't aim, or that same tap would hit.
-pub fn slide_on(move: Move, is_finger: Bool) {
-  if is_finger and move is not :swing(_) { @touched_move = move }
-}
-
-pub fn wake_mouse() {
-  @is_by_mouse = true
-  aim_at_the_mouse()
-}
-
-pub fn rest_mouse() { @is_by_mouse = false }
-
-pub fn note_press(is_finger: Bool) { @is_by_touch = is_finger }
-
-pub fn look_ahead(tilts: Size) { @tilts_ahead = tilts }
-
-pub fn note_refused(move: Move) { @refusal = game.rally.refusal(move) }
-
-pub fn forget_refusal() { @refusal = none }
 
 // Why a tool is no use in any direction, if it isn't.
 pub fn objection_to(wanted: Tool) -> Refusal? {
@@ -94,21 +48,6 @@ pub fn objection_to(wanted: Tool) -> Refusal? {
   if reason == :blocked { none } else { reason }
 }
 
-pub fn choose(wanted: Tool) {
-  @refusal = objection_to(wanted)
-  if @refusal is none { @chosen_tool = wanted }
-  @touched_move = none
-  @tilts_ahead = 1
-  aim_at_the_mouse()
-}
+pub fn hold(wanted: Tool) { @chosen_tool = wanted }
 
-// Drops whatever was half done when the deck changed.
-pub fn settle() {
-  claim identical(game.log, old game.log)
-
-  @chosen_tool = :step
-  @touched_move = none
-  @tilts_ahead = 1
-  @refusal = none
-  aim_at_the_mouse()
-}
+pub fn note_refusal(reason: Refusal?) { @refusal = reason }

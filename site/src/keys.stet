@@ -4,6 +4,8 @@ import ./bat
 import ./hand { Tool }
 import ./player
 import ./playhead
+import ./pointing
+import ./preview
 import ./rules/grid { Heading }
 
 pub type Order = arrow(Heading) | go_on | take_up(Tool) | look_further | undo | redo | start_over
@@ -43,7 +45,7 @@ pub fn release(event: KeyEvent) {
 pub fn forget_tab() { @has_tabbed = false }
 
 pub fn press(event: KeyEvent) {
-  hand.note_press(false)
+  pointing.note_press(:keys)
   if event.key == " " and @has_tabbed { return }
 
   // Once the bunting is up, a fresh press of Space is left to the button that sails on.
@@ -52,7 +54,7 @@ pub fn press(event: KeyEvent) {
   forget_tab()
 
   // L only looks, so it can look further ahead from the move that the mouse is on.
-  if order != :look_further { hand.rest_mouse() }
+  if order != :look_further { pointing.note_play(:keys) }
 
   // A key that's held down goes at the ship's pace.
   if event.repeat and not playhead.is_still { return }
@@ -60,8 +62,8 @@ pub fn press(event: KeyEvent) {
     :arrow(way) if hand.tool == :swing => bat.aim_at(bat.aim().nudged(way))
     :arrow(way) => player.play(hand.tool.move(way))
     :go_on => player.play(hand.ready_move)
-    :take_up(tool) => hand.choose(tool)
-    :look_further => hand.look_ahead(hand.tilts_ahead % hand.tilts_shown + 1)
+    :take_up(tool) => player.choose(tool)
+    :look_further => preview.look_ahead(preview.tilts_ahead % preview.tilts_shown + 1)
     :undo => player.undo()
     :redo => player.redo()
     :start_over => player.turn_to(0)

@@ -3,25 +3,33 @@
 import storage
 import ./bat
 import ./game { Outcome }
-import ./hand
+import ./hand { Tool }
 import ./playhead
+import ./pointing
+import ./preview
 import ./rallies
 import ./rules/rally { Move }
 import ./sound
 import ./watch
 
+pub fn choose(wanted: Tool) {
+  objection = hand.objection_to(wanted)
+  take_up(if objection is none { wanted } else { hand.tool })
+  hand.note_refusal(objection)
+}
+
 // A click or a tap on a move. A finger can't hover, so it aims a swing with a tap.
 pub fn pick(move: Move) {
   // `old` can't go back over a call that reads a var, so this asks the grip for its aim.
-  claim if old hand.is_by_touch
+  claim if old pointing.last_pressed == :finger
       and move is :swing(way)
       and way != (old bat.grip).aim(old game.log) {
     bat.grip.aim(game.log) == way and identical(game.log, old game.log)
   }
 
-  if hand.is_by_touch and move is :swing(way) and way != bat.aim() {
+  if pointing.last_pressed == :finger and move is :swing(way) and way != bat.aim() {
     bat.aim_at(way)
-    hand.forget_refusal()
+    hand.note_refusal(none)
   } else {
     play(move)
   }
@@ -78,10 +86,18 @@ fn follow(outcome: Outcome) {
     :turned => bat.note_new_turn()
     :stayed => {}
     :refused(move) => {
-      hand.note_refused(move)
+      hand.note_refusal(game.rally.refusal(move))
       return
     }
   }
 
-  hand.settle()
+  take_up(:step)
+}
+
+// Drops whatever was half done.
+fn take_up(tool: Tool) {
+  hand.hold(tool)
+  hand.note_refusal(none)
+  preview.look_ahead(1)
+  pointing.note_new_moves()
 }

@@ -14,11 +14,3 @@ pub fn squares_for(move: Move, player: Square) -> List<Square> {
     :swing(way) => List.filled_by(turns_to_bat, i => player.toward(way, squares: i + 1))
   }
 }
-
-pub fn Spot.is_on(self, move: Move, player: Square) -> Bool {
-  match (self, move) {
-    (:square(square), _) => squares_for(move, player).has(square)
-    (:button(way), :wait) => way is none
-    (:button(way), :step(heading) | :wedge(heading) | :swing(heading)) => way == heading
-  }
-}

@@ -2,8 +2,8 @@
 import ../game
 import ../hand { Tool }
 import ../player
+import ../pointing { device_of }
 import ../rules/grid { Heading }
-import ../rules/rally { Move }
 import ../watch
 import ../words
 import ./arrow { Arrow }
@@ -17,7 +17,7 @@ pub view Controls() {
         <button
           class.refused={hand.objection_to(tool) is not none}
           aria-pressed={hand.tool == tool}
-          on.click={hand.choose(tool)}
+          on.click={player.choose(tool)}
         >
           {tool.label}
         </button>
@@ -37,7 +37,7 @@ pub view Controls() {
 }
 
 view PadButton(way: Heading?) {
-  live move = way.map(heading => hand.tool.move(heading)) else Move.wait
+  live move = hand.tool.move(way)
   live is_unused = hand.tool != :swing and (way?.is_diagonal() else false)
 
   <button
@@ -46,8 +46,8 @@ view PadButton(way: Heading?) {
     aria-label={words.for_move(@move)}
     class.bright={@move is :swing(_) and @move == hand.ready_move}
     class.suggested={watch.next_move == @move}
-    on.pointerover={hand.point_at(:button(way), event.touch)}
-    on.pointermove={hand.slide_on(@move, event.touch)}
+    on.pointerover={pointing.note_arrival(device_of(event), :button(way))}
+    on.pointermove={pointing.note_slide(device_of(event), :button(way))}
     on.click={player.pick(@move)}
   >
     if way is none { "Wait" } else { <Arrow heading={way}/> }

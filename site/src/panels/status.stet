@@ -3,6 +3,8 @@ import ../game
 import ../hand
 import ../player
 import ../playhead
+import ../pointing
+import ../preview
 import ../rules/voyage { crossings }
 import ../words
 
@@ -16,13 +18,13 @@ pub view Status(on.open_chart) {
         <span class="of-trolley">{words.for_refusal(reason)}</span>
       } else if hand.tool == :wedge {
         "Choose a square beside you for the wedge."
-      } else if hand.tool == :swing and hand.is_by_touch {
+      } else if hand.tool == :swing and pointing.last_pressed == :finger {
         if game.rally.stage() == :on_the_bat { "It's back on your bat. " }
         "Tap a direction to aim. Tap the one that's aimed to hit."
       } else if hand.tool == :swing and game.rally.stage() == :serving {
         "Choose which way to hit. With the keys, the arrows aim and Space swings."
       } else {
-        {words.for_rally(game.rally, considered: hand.considered)}
+        {words.for_rally(game.rally, considered: preview.move)}
       }
     </p>
     // These take the focus only once the finish has been seen, so a key too many can't skip it.

@@ -1,5 +1,5 @@
 // Faint marks that help with the next move: where things will roll to, and where to click.
-import ../hand
+import ../pointing { device_of }
 import ../rules/ball { turns_to_bounce }
 import ../rules/course { course_of }
 import ../rules/deck { Deck }
@@ -34,7 +34,8 @@ pub view Target(move: Move, rally: Rally, ...g) {
         transform={corner(square).translation()}
         width={square_size}
         height={square_size}
-        on.pointerover={hand.point_at(:square(square), event.touch)}
+        on.pointerover={pointing.note_arrival(device_of(event), :square(square))}
+        on.pointermove={pointing.note_slide(device_of(event), :square(square))}
       />
     }
     <Sign move={move} rally={rally}/>

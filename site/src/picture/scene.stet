@@ -4,6 +4,7 @@ import ../hand
 import ../mumbles { mumble }
 import ../player
 import ../playhead
+import ../preview
 import ../watch
 import ../words
 import ./arc { Arc, Ball, Marks, StruckBall }
@@ -23,14 +24,14 @@ live middle = Point { x: 465.0, y: F64(@first_deck.ground.size * 50 - 10) }
 live view_box = "{@middle.moved(-575.0, -375.0).pair()} 1150 750"
 live instant = frame_at(game.log, playhead.at)
 live lean = @instant.lean()
-live struck = shot_at(game.log, playhead.at, hand.considered)
+live struck = shot_at(game.log, playhead.at, preview.move)
 
-live aimed = if hand.tool == :swing and playhead.is_still { hand.course_ahead } else { none }
+live aimed = if hand.tool == :swing and playhead.is_still { preview.course } else { none }
 
-live shows_ghosts = playhead.is_still and (hand.tilts_ahead > 1 or not game.rally.is_over())
+live shows_ghosts = playhead.is_still and (preview.tilts_ahead > 1 or not game.rally.is_over())
 
 pub view Scene() {
-  <div class="scene" class.looking-ahead={hand.tilts_ahead > 1}>
+  <div class="scene" class.looking-ahead={preview.tilts_ahead > 1}>
     <Layers/>
     <Mumble/>
   </div>
@@ -58,16 +59,11 @@ view OnDeck() {
   if playhead.is_celebrating { <Bunting rows={@first_deck.ground.size}/> }
   <Company/>
   if @shows_ghosts {
-    <Ghosts deck={game.rally.deck} foreseen={hand.foreseen} facing={-@instant.facing()}/>
+    <Ghosts deck={game.rally.deck} foreseen={preview.deck} facing={-@instant.facing()}/>
   }
   if @struck is some(struck) { <Marks ahead={struck.ahead}/> }
   for move in hand.open_moves key words.for_move(move) {
-    <Target
-      move={move}
-      rally={game.rally}
-      on.pointermove={hand.slide_on(move, event.touch)}
-      on.click={player.pick(move)}
-    />
+    <Target move={move} rally={game.rally} on.click={player.pick(move)}/>
   }
   if @aimed is some(aimed) { <Marks ahead={aimed}/> }
   if watch.cue is some(cue) { <CueMark cue={cue}/> }
@@ -83,7 +79,7 @@ view Company() {
   for i, piece in @deck.pieces key i {
     <g
       class="piece of-{piece.kind.name}"
-      class.leaving={piece != hand.foreseen.pieces.get(i)}
+      class.leaving={piece != preview.deck.pieces.get(i)}
       transform={@instant.piece(i).translation()}
     >
       <Figure kind={piece.kind} shape={piece.shape} facing={-@instant.facing()}/>
