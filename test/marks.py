@@ -67,9 +67,9 @@ class Marks(unittest.TestCase):
 
     def test_the_pointer_shows_in_white(self):
         pointers = photograph(
-            'photograph(open_at(1280, 800, 4, "!n ."), "pointer-up", ".pointer")',
-            'photograph(open_at(375, 667, 15, "!e ."), "pointer-right", ".pointer")',
-            'photograph(open_at(568, 320, 8, "!s . ."), "pointer-down", ".pointer")',
+            'photograph(open_in_window(1280, 800, 4, "!n ."), "pointer-up", ".pointer")',
+            'photograph(open_in_window(375, 667, 15, "!e ."), "pointer-right", ".pointer")',
+            'photograph(open_in_window(568, 320, 8, "!s . ."), "pointer-down", ".pointer")',
         )
         self.assertEqual([name for name, rows in pointers if not has_white(rows)], [])
 

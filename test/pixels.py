@@ -22,7 +22,7 @@ class Pixels(unittest.TestCase):
         self.assertEqual([name for name, rows in photograph(*poses) if not check(rows)], [])
 
     def test_the_ball_shows_as_it_passes_a_mumble(self):
-        pose = 'photograph(open_at(375, 667, 15, "w w n n !w s +w n"), "mumble", ".ball")'
+        pose = 'photograph(open_in_window(375, 667, 15, "w w n n !w s +w n"), "mumble", ".ball")'
         self.expect_all(has_white, pose)
 
     def test_the_ball_shows_on_every_turn(self):
@@ -48,7 +48,7 @@ class Pixels(unittest.TestCase):
         # At the start there are no smears or marks, which could pass for a piece.
         board = ".tilts .arrow, .piece, .report p"
         poses = [
-            f'photograph(open_at({size}, 15, ""), "board-{i}", "{board}")'
+            f'photograph(open_in_window({size}, 15), "board-{i}", "{board}")'
             for i, size in enumerate(["375, 667", "568, 320", "768, 1024", "1280, 800"])
         ]
         self.expect_all(has_a_mark, *poses)

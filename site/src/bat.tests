@@ -1,7 +1,7 @@
 // Which way the bat is aimed, when nobody has aimed it on this turn.
 import random
 import test_tabs { BrowserTab, css, open_tab }
-import ./helpers { Silence, exhaust, is_at, lit, play, press_all, sail_to, score }
+import ./helpers { Silence, exhaust, is_at, lit, open_in, press_all, sail_to, score }
 import ./rules/grid { Heading }
 import ./rules/plan { read_moves }
 import ./rules/rally { Move }
@@ -10,10 +10,7 @@ import ./speaker { Speaker }
 with test_tabs, Speaker = Silence {}
 
 fn start_over_and_reload(crossing: Int, moves: Str) -> BrowserTab {
-  tab = open_tab("/")
-  tab.set_frame_rate(4)
-  sail_to(tab, crossing)
-  play(tab, moves)
+  tab = open_in(crossing, moves)
   tab.click("Start over")
   tab.reload()
   tab

@@ -1,6 +1,6 @@
 // No claim says what's drawn, so these read the board back on every crossing.
-import test_tabs { BrowserTab, css, open_tab, wait }
-import ./helpers { Silence, make, sail_to }
+import test_tabs { BrowserTab, css, wait }
+import ./helpers { Silence, make, open_in }
 import ./rules/grid { Square }
 import ./rules/rally { Move, Rally }
 import ./rules/voyage { crossings }
@@ -46,17 +46,11 @@ fn has_one_at(tab: BrowserTab, selector: Str, square: Square) -> Bool {
   tab.count(css("{selector}[transform='{place}']")) == 1
 }
 
-fn open_crossing(index: Int) -> BrowserTab {
-  tab = open_tab("/")
-  tab.set_frame_rate(2)
-  sail_to(tab, index + 1)
-  tab
-}
-
 test "the tilts and the deck are shown truly on each turn of a rally, and as each is undone" {
   set_time_limit(120s)
   index = each(0..crossings.size)
-  (tab, crossing, route) = (open_crossing(index), crossings[index], crossings[index].route())
+  (tab, crossing, route) =
+    (open_in(index + 1, frame_rate: 2), crossings[index], crossings[index].route())
   for step in 1..=2 * route.size {
     if step <= route.size { make(tab, route[step - 1]) } else { tab.click("Undo") }
     wait(2s)
@@ -69,7 +63,7 @@ test "the tilts and the deck are shown truly on each turn of a rally, and as eac
 test "pointing at any of the ten tilts puts the ghosts where waiting would leave things" {
   set_time_limit(120s)
   index = each(0..crossings.size)
-  (tab, start) = (open_crossing(index), crossings[index].start())
+  (tab, start) = (open_in(index + 1, frame_rate: 2), crossings[index].start())
   for waits in 1..=10 {
     tab.hover(css(".tilts li:nth-child({waits})"))
     later = start.after_all(List.filled(waits, Move.wait)) else panic("a wait was refused")

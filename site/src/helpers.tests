@@ -1,4 +1,5 @@
-import test_tabs { BrowserTab, css, wait }
+// What the page tests share: opening a tab, playing in it, and reading it back.
+import test_tabs { BoundingBox, BrowserTab, css, open_blank_tab, wait }
 import ./rules/plan { read_moves }
 import ./rules/rally { Move }
 import ./speaker { Speaker, Tone }
@@ -8,6 +9,45 @@ pub data Silence {}
 
 pub Silence is Speaker {
   fn play(self, _tone: Tone) {}
+}
+
+pub data Screen { width: Int, height: Int }
+
+pub fn Screen.shows(self, box: BoundingBox) -> Bool {
+  0.0 <= box.x <= F64(@width) - box.width and 0.0 <= box.y <= F64(@height) - box.height
+}
+
+// A new tab on a crossing, with some moves played. Few frames make a test quick, and any of the
+// other settings moves it to Chromium.
+pub fn open_in(
+  crossing: Int,
+  moves: Str = "",
+  frame_rate: Int = 4,
+  screen: Screen? = none,
+  has_touch: Bool = false,
+  has_reduced_motion: Bool = false,
+) -> BrowserTab {
+  tab = open_blank_tab()
+  if has_touch { tab.add_touch_screen() }
+  tab.visit("/")
+  tab.set_frame_rate(frame_rate)
+  if has_reduced_motion { tab.set_reduced_motion(true) }
+  if screen is some(size) { tab.resize(size.width, size.height) }
+  sail_to(tab, crossing)
+  play(tab, moves)
+  tab
+}
+
+// The same in a window of a given size, where nothing is animated, so that it can be measured.
+pub fn open_in_window(
+  width: Int,
+  height: Int,
+  crossing: Int,
+  moves: Str = "",
+  has_touch: Bool = false,
+) -> BrowserTab {
+  screen = Screen { width, height }
+  open_in(crossing, moves: moves, screen: screen, has_touch: has_touch, has_reduced_motion: true)
 }
 
 pub fn make(tab: BrowserTab, move: Move) {

@@ -1,5 +1,5 @@
 import test_tabs { css, open_tab }
-import ./helpers { Silence, exhaust, is_at, play, press_all, sail_to, score, status }
+import ./helpers { Silence, exhaust, is_at, open_in, play, press_all, score, status }
 import ./rules/voyage { crossings }
 import ./speaker { Speaker }
 
@@ -64,9 +64,7 @@ test "one Enter too many on Wait doesn't sail past the finish" {
 test "however a rally is finished, no key leaves it until the finish has been seen" {
   set_time_limit(120s)
   (number, button, key) = (each(1, 15), each("Wait", "Redo", "Do that"), each("enter", "space"))
-  tab = open_tab("/")
-  tab.set_frame_rate(4)
-  sail_to(tab, number)
+  tab = open_in(number)
   if number > 1 { tab.click("Ask the steward for a hint") }
   tab.click("Show me, move by move")
   play(tab, crossings[number - 1].solution)

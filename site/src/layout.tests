@@ -1,25 +1,9 @@
-import test_tabs { BoundingBox, BrowserTab, css, open_blank_tab, wait }
-import ./helpers { Silence, play, sail_to, status }
+import test_tabs { BoundingBox, BrowserTab, css }
+import ./helpers { Screen, Silence, open_in, open_in_window, play, sail_to, status }
 import ./rules/voyage { crossings }
 import ./speaker { Speaker }
 
 with test_tabs, Speaker = Silence {}
-
-data Screen { width: Int, height: Int }
-
-fn Screen.shows(self, box: BoundingBox) -> Bool {
-  0.0 <= box.x <= F64(@width) - box.width and 0.0 <= box.y <= F64(@height) - box.height
-}
-
-fn open_on(screen: Screen, crossing: Int, has_touch: Bool = false) -> BrowserTab {
-  tab = open_blank_tab()
-  if has_touch { tab.add_touch_screen() }
-  tab.visit("/")
-  tab.set_frame_rate(4)
-  tab.resize(screen.width, screen.height)
-  sail_to(tab, crossing)
-  tab
-}
 
 fn expect_all_in_view(tab: BrowserTab, screen: Screen) {
   tilts = tab.bounding_boxes(css(".tilts li"))
@@ -37,7 +21,7 @@ fn expect_all_in_view(tab: BrowserTab, screen: Screen) {
 test "a phone held sideways shows a whole rally, with no scrolling" {
   set_time_limit(120s)
   screen = each(Screen { width: 844, height: 390 }, Screen { width: 667, height: 375 })
-  tab = open_on(screen, 12)
+  tab = open_in(12, screen: screen)
   expect_all_in_view(tab, screen)
   for move in crossings[11].solution.words() {
     play(tab, move)
@@ -59,7 +43,7 @@ const sideways_phones = [
 test "every crossing fits a sideways phone, where no scrolling can hide a tilt" {
   set_time_limit(120s)
   screen = sideways_phones[each(0..sideways_phones.size)]
-  tab = open_on(screen, 1)
+  tab = open_in(1, screen: screen)
   for number in 1..=crossings.size {
     sail_to(tab, number)
     if number > 1 { tab.click("Ask the steward for a hint") }
@@ -75,7 +59,7 @@ test "every crossing fits a sideways phone, where no scrolling can hide a tilt" 
 test "the longest lines under the picture fit a sideways phone" {
   set_time_limit(120s)
   screen = sideways_phones[each(0..sideways_phones.size)]
-  tab = open_on(screen, 15)
+  tab = open_in(15, screen: screen)
   play(tab, "!w . .")
   tab.click("Wait")
   expect status(tab).starts_with("This rally is over.")
@@ -120,8 +104,7 @@ test "all ten tilts are in view in any window, however it's scrolled" {
   set_time_limit(120s)
   (width, height) = windows[each(0..windows.size)]
   screen = Screen { width, height }
-  tab = open_on(screen, 12, has_touch: width < 600)
-  tab.set_reduced_motion(true)
+  tab = open_in(12, screen: screen, has_touch: width < 600, has_reduced_motion: true)
   expect_tilts_in_view(tab, screen)
   for button in ["Wait", "Undo", "Ask the steward for a hint"] {
     tab.click(button)
@@ -138,8 +121,7 @@ test "all ten tilts are in view in any window, however it's scrolled" {
 test "the tilts and the deck have room to be read, as a window is dragged wider" {
   set_time_limit(120s)
   height = each(256, 320, 400, 500, 600, 700, 900)
-  tab = open_on(Screen { width: 320, height }, 12)
-  tab.set_reduced_motion(true)
+  tab = open_in_window(320, height, 12)
   for width in 320..=1100 by 20 {
     tab.resize(width, height)
     expect_tilts_legible(tab, Screen { width, height })
@@ -152,7 +134,7 @@ test "a small window that's scrolled to the buttons shows the whole deck under t
   set_time_limit(120s)
   (width, height) = each((800, 600), (375, 553), (320, 480), (560, 500), (620, 621))
   screen = Screen { width, height }
-  tab = open_on(screen, 12)
+  tab = open_in(12, screen: screen)
   buttons = tab.bounding_box(css(".controls"))
   tab.scroll_by(css(".tilts"), 0.0, (buttons.y + buttons.height - F64(screen.height)).ceil())
   for move in crossings[11].solution.words() {
@@ -175,8 +157,7 @@ test "a small window that's scrolled to the buttons shows the whole deck under t
 test "Mr. Fenn's last words fit a small phone" {
   set_time_limit(120s)
   screen = Screen { width: 320, height: 568 }
-  tab = open_on(screen, 15)
-  tab.set_reduced_motion(true)
+  tab = open_in(15, screen: screen, has_reduced_motion: true)
   play(tab, crossings[14].solution)
   expect screen.shows(tab.bounding_box(css(".mumble")))
 }
@@ -184,8 +165,7 @@ test "Mr. Fenn's last words fit a small phone" {
 test "all that Mr. Fenn says on the voyage fits the smallest picture" {
   set_time_limit(120s)
   index = each(0..crossings.size)
-  tab = open_on(Screen { width: 320, height: 480 }, index + 1)
-  tab.set_reduced_motion(true)
+  tab = open_in_window(320, 480, index + 1)
   for move in crossings[index].solution.words() {
     play(tab, move)
     (said, scene) = (tab.bounding_box(css(".mumble")), tab.bounding_box(css(".scene")))

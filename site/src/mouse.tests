@@ -1,11 +1,10 @@
 // What the picture shows under a mouse that keeps still.
 import json { Json }
 import random
-import test_tabs { BrowserTab, css, open_tab, wait }
-import ./helpers { Silence, is_at, lit, play, press_all, sail_to, score }
+import test_tabs { BrowserTab, css, wait }
+import ./helpers { Silence, is_at, lit, open_in, open_in_window, press_all, score }
 import ./picture/chalk { center }
 import ./picture/shot { dots }
-import ./poses { open_at }
 import ./rules/course { course_of }
 import ./rules/rally { Move, Rally }
 import ./rules/voyage { crossings }
@@ -13,14 +12,6 @@ import ./speaker { Speaker }
 import ./words
 
 with test_tabs, Speaker = Silence {}
-
-fn open_in(crossing: Int, moves: Str) -> BrowserTab {
-  tab = open_tab("/")
-  tab.set_frame_rate(4)
-  sail_to(tab, crossing)
-  play(tab, moves)
-  tab
-}
 
 fn click_where_it_is(tab: BrowserTab) {
   tab.pointer_down()
@@ -34,7 +25,7 @@ test "in Nocturne Bank, the arc shows that a second Step right would lose the ba
 }
 
 test "the ghosts allow for the button that was clicked, but after a key only once the mouse stirs" {
-  tab = open_in(1, "")
+  tab = open_in(1)
   tab.point_at("Step right", 20.0, 20.0)
   click_where_it_is(tab)
   expect is_at(tab, ".foreseen.of-table", 3, 3)
@@ -60,7 +51,7 @@ test "in The Elevenses, the click that catches the ball aims it the way that ano
 }
 
 test "with the bat raised, there's no arc while a click would only wait" {
-  tab = open_in(1, "")
+  tab = open_in(1)
   tab.click("Swing")
   tab.hover(each("Wait", css("[data-move='Wait'] rect")))
   expect tab.count(css(".dots, .cross, .ring, .need b")) == 0 and lit(tab) == "Swing right"
@@ -69,7 +60,7 @@ test "with the bat raised, there's no arc while a click would only wait" {
 }
 
 test "while the keys play, the tilts slide under a resting mouse and it looks at none of them" {
-  tab = open_in(1, "")
+  tab = open_in(1)
   tab.set_reduced_motion(true)
   tab.point_at(css(".tilts li:nth-child(4)"), 20.0, 20.0)
   expect tab.texts(css(".looked-at .when")) == ["4"]
@@ -80,7 +71,7 @@ test "while the keys play, the tilts slide under a resting mouse and it looks at
 }
 
 test "a lifted finger points at nothing, and nor does a mouse that's been left for it" {
-  tab = open_in(1, "")
+  tab = open_in(1)
   if each(true, false) { tab.hover("Step right") }
   tab.finger_down("Step right", 14.0, 14.0)
   if each(true, false) { tab.finger_move("Step right", 18.0, 14.0) }
@@ -132,7 +123,7 @@ fn picture_of(move: Move, rally: Rally) -> Picture {
 test "wherever the mouse has been left, a click makes the move that's drawn" {
   set_time_limit(120s)
   (number, is_on_deck) = (each(8, 13), each(true, false))
-  (tab, crossing) = (open_at(1280, 800, number, ""), crossings[number - 1])
+  (tab, crossing) = (open_in_window(1280, 800, number), crossings[number - 1])
   var dice = random.new(number)
   for done, move in crossing.route()[..15] {
     if move is :swing(_) { tab.click("Swing") }

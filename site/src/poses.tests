@@ -1,17 +1,8 @@
-// Poses the page for test/pixels.py, since a page test can't read its own screenshots.
-import test_tabs { BrowserTab, css, open_tab }
-import ./helpers { ask, is_at, play, sail_to }
+// Poses the page for the scripts in test/ that read screenshots, which a page test can't do. It has
+// no tests, and no test uses it.
+import test_tabs { BrowserTab, css }
+import ./helpers { ask, is_at, open_in_window, play }
 import ./rules/voyage { crossings }
-
-pub fn open_at(width: Int, height: Int, crossing: Int, moves: Str) -> BrowserTab {
-  tab = open_tab("/")
-  tab.set_frame_rate(4)
-  tab.set_reduced_motion(true)
-  tab.resize(width, height)
-  sail_to(tab, crossing)
-  play(tab, moves)
-  tab
-}
 
 // Saves a screenshot, and says where each match is in it, as in "<name x y width height>".
 pub fn photograph(tab: BrowserTab, name: Str, selector: Str) -> Text {
@@ -22,7 +13,7 @@ pub fn photograph(tab: BrowserTab, name: Str, selector: Str) -> Text {
 
 // Photographs the ball after each move of a crossing's solution.
 pub fn follow_the_ball(width: Int, height: Int, crossing: Int) -> Text {
-  tab = open_at(width, height, crossing, "")
+  tab = open_in_window(width, height, crossing)
   var photographs = ""
   for turn, move in crossings[crossing - 1].solution.words().list() {
     play(tab, move)
@@ -34,21 +25,21 @@ pub fn follow_the_ball(width: Int, height: Int, crossing: Int) -> Text {
 
 // Stet draws this notice itself, outside the slate.
 pub fn open_with_a_failed_save() -> BrowserTab {
-  tab = open_at(1280, 800, 1, "")
+  tab = open_in_window(1280, 800, 1)
   tab.set_storage_full(true)
   tab.click("Mute")
   tab
 }
 
 pub fn open_sheet(button: Str) -> BrowserTab {
-  tab = open_at(1280, 800, 1, "")
+  tab = open_in_window(1280, 800, 1)
   tab.click(button)
   tab
 }
 
 // The winning serve in Nocturne Bank, and then the same places with another swing aimed.
 pub fn aim_and_look_away(width: Int, height: Int) -> Text {
-  tab = open_at(width, height, 13, "n e n n w +w")
+  tab = open_in_window(width, height, 13, "n e n n w +w")
   tab.click("Swing")
   tab.hover("Swing up and left")
   expect is_at(tab, ".cross", 2, 2) and is_at(tab, ".ring", 0, 4)
@@ -60,7 +51,7 @@ pub fn aim_and_look_away(width: Int, height: Int) -> Text {
 
 // Mr. Fenn's ghost and the table's in Bolster Bay, and then their likenesses two tilts ahead.
 pub fn foresee_and_look_further() -> Text {
-  tab = open_at(1280, 800, 3, ". .")
+  tab = open_in_window(1280, 800, 3, ". .")
   var photographs = ""
   for (tilt, part) in [(1, "rect"), (2, ".likeness")] {
     tab.hover(css(".tilts li:nth-child({tilt})"))
@@ -73,7 +64,7 @@ pub fn foresee_and_look_further() -> Text {
 
 // The steward's mark for a swing, and then the same place once it's been turned off.
 pub fn show_and_stop(width: Int, height: Int, moves: Str, button: Str, selector: Str) -> Text {
-  tab = open_at(width, height, 2, moves)
+  tab = open_in_window(width, height, 2, moves)
   tab.click("Swing")
   for press in ["How am I doing?", button] { _ = ask(tab, press) }
   tab.scroll_by(css(".tilts"), 0.0, -2000.0)

@@ -1,6 +1,8 @@
 import random
 import test_tabs { BrowserTab, css, open_blank_tab, open_tab, wait }
-import ./helpers { Silence, deck_shown, exhaust, is_at, make, play, sail_to, score, status }
+import ./helpers {
+  Silence, deck_shown, exhaust, is_at, make, open_in, play, sail_to, score, status,
+}
 import ./rules/plan { read_moves }
 import ./rules/voyage { crossings }
 import ./speaker { Speaker }
@@ -10,10 +12,7 @@ with test_tabs, Speaker = Silence {}
 
 // Ten turns in Bolster Bay, of which the last three are undone.
 fn open_in_bolster_bay() -> BrowserTab {
-  tab = open_tab("/")
-  tab.set_frame_rate(4)
-  sail_to(tab, 3)
-  play(tab, ". . n w w +n e e !w .")
+  tab = open_in(3, ". . n w w +n e e !w .")
   for _ in 0..3 { tab.click("Undo") }
   tab
 }

@@ -1,15 +1,12 @@
 // Making the move that Redo would bring back.
 import test_tabs { BrowserTab, css, open_tab, wait }
-import ./helpers { Silence, exhaust, play, sail_to, score, status }
+import ./helpers { Silence, exhaust, open_in, play, sail_to, score, status }
 import ./speaker { Speaker }
 
 with test_tabs, Speaker = Silence {}
 
 fn open_with_undos(crossing: Int, moves: Str, undos: Int) -> BrowserTab {
-  tab = open_tab("/")
-  tab.set_frame_rate(4)
-  sail_to(tab, crossing)
-  play(tab, moves)
+  tab = open_in(crossing, moves)
   for _ in 0..undos { tab.click("Undo") }
   tab
 }

@@ -1,5 +1,5 @@
-import test_tabs { BrowserTab, css, open_blank_tab, open_tab, wait }
-import ./helpers { Silence, is_at, lit, play, sail_to, score, status }
+import test_tabs { BrowserTab, css, open_tab, wait }
+import ./helpers { Silence, is_at, lit, open_in, open_in_window, play, score, status }
 import ./rules/grid { Heading }
 import ./speaker { Speaker }
 
@@ -13,9 +13,7 @@ fn tap_all(tab: BrowserTab, targets: [Text]) {
 }
 
 test "in Nocturne Bank a tap aims a swing and another hits it, where one click would" {
-  tab = open_tab("/")
-  tab.set_frame_rate(4)
-  sail_to(tab, 13)
+  tab = open_in(13)
   tap_all(tab, ["Step up", "Step right", "Step up", "Step up", "Step left", "Wedge", "Wedge left"])
   tap_all(tab, ["Swing", "Swing up and left"])
   expect score(tab)[2] == "6" and is_at(tab, ".cross", 2, 2) and is_at(tab, ".ring", 0, 4)
@@ -31,15 +29,7 @@ test "in Nocturne Bank a tap aims a swing and another hits it, where one click w
 }
 
 fn open_on_a_phone(crossing: Int, moves: Str) -> BrowserTab {
-  tab = open_blank_tab()
-  tab.add_touch_screen()
-  tab.visit("/")
-  tab.set_frame_rate(4)
-  tab.set_reduced_motion(true)
-  tab.resize(375, 667)
-  sail_to(tab, crossing)
-  play(tab, moves)
-  tab
+  open_in_window(375, 667, crossing, moves, has_touch: true)
 }
 
 // A real finger seldom keeps still, and its moves reach the page just before its click.

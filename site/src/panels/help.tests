@@ -1,6 +1,5 @@
 import test_tabs { BoundingBox, css }
-import ../helpers { Silence }
-import ../poses { open_at }
+import ../helpers { Silence, open_in_window }
 import ../speaker { Speaker }
 
 with test_tabs, Speaker = Silence {}
@@ -14,7 +13,7 @@ fn is_within(part: BoundingBox, whole: BoundingBox, margin: F64) -> Bool {
 
 test "the ring round Mr. Fenn is whole" {
   (width, height) = each((1280, 800), (375, 667))
-  tab = open_at(width, height, 1, "")
+  tab = open_in_window(width, height, 1)
   tab.click("How to play")
   drawing = tab.bounding_box(css(".diagram .chalk"))
 
@@ -25,7 +24,7 @@ test "the ring round Mr. Fenn is whole" {
 
 test "no chalk drawing in the help or on the chart runs over its edge" {
   (width, height) = each((1280, 800), (375, 667))
-  tab = open_at(width, height, 1, "")
+  tab = open_in_window(width, height, 1)
   tab.click(each("How to play", "Chart"))
   drawings = tab.bounding_boxes(css("dialog svg"))
   for part in tab.bounding_boxes(css("dialog svg :is(path, circle, ellipse, rect, text)")) {

@@ -1,5 +1,7 @@
 import test_tabs { BrowserTab, css, open_tab, wait }
-import ../helpers { Silence, ask, deck_shown, exhaust, is_at, play, said, sail_to, score, status }
+import ../helpers {
+  Silence, ask, deck_shown, exhaust, is_at, open_in, play, said, sail_to, score, status,
+}
 import ../rules/plan { read_moves }
 import ../speaker { Speaker }
 
@@ -7,14 +9,6 @@ with test_tabs, Speaker = Silence {}
 
 const nine_waits = ". . . . . . . . ."
 const no_serve = "I can't see a serve in the next ten turns."
-
-fn open_in(crossing: Int, moves: Str) -> BrowserTab {
-  tab = open_tab("/")
-  tab.set_frame_rate(4)
-  sail_to(tab, crossing)
-  play(tab, moves)
-  tab
-}
 
 // No time passes here, so he has none to think in. `left` counts any turns after these moves.
 fn follow(tab: BrowserTab, moves: Str, left: Int = 0) {
@@ -55,7 +49,7 @@ test "the steward leads a player who has strayed to the end of the rally, from u
 }
 
 test "in Forty Winks he knows when the ball is past saving, and wipes back to the last chance" {
-  tab = open_in(4, "")
+  tab = open_in(4)
   _ = ask(tab)
   play(tab, "w w w w !e . .")
   expect said(tab) == "It can be done in 7 more turns. That would earn a star."
@@ -87,7 +81,7 @@ test "in Bolster Bay he sees a serve on the tenth move, and none beyond it" {
 }
 
 test "in Port Reveille he plans both returns" {
-  tab = open_in(15, "")
+  tab = open_in(15)
   _ = ask(tab)
   play(tab, ".")
   expect said(tab) == "It can be done in 29 more turns."
@@ -120,7 +114,7 @@ test "a move that's made while he thinks isn't held up, and he never speaks of t
 }
 
 test "he has no Do that while he thinks" {
-  tab = open_in(2, "")
+  tab = open_in(2)
   _ = ask(tab)
   tab.click("Show me, move by move")
   expect tab.is_visible("Do that")

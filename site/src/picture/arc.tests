@@ -1,5 +1,5 @@
-import test_tabs { BrowserTab, css, open_tab, wait }
-import ../helpers { Silence, make, play, sail_to, status }
+import test_tabs { BrowserTab, css, wait }
+import ../helpers { Silence, make, open_in, play, status }
 import ../rules/grid { Heading, Square }
 import ../rules/rally { Move, Rally }
 import ../rules/voyage { crossings }
@@ -7,6 +7,9 @@ import ../speaker { Speaker }
 import ../words
 
 with test_tabs, Speaker = Silence {}
+
+// Some of these read the arc partway through a turn, which takes more frames.
+const smoothly = 10
 
 // A row and a column, counted from 1 at the top left.
 type Place = (Int, Int)
@@ -35,21 +38,13 @@ fn drawn(tab: BrowserTab) -> Drawn {
   }
 }
 
-fn open_at(crossing: Int, moves: Str) -> BrowserTab {
-  tab = open_tab("/")
-  tab.set_frame_rate(10)
-  sail_to(tab, crossing)
-  play(tab, moves)
-  tab
-}
-
 fn aim(tab: BrowserTab, way: Str) {
   tab.click("Swing")
   tab.hover("Swing {way}")
 }
 
 test "the arc bends at a wedged piano, before the swing, during it and after it" {
-  tab = open_at(13, "n e n n w +w")
+  tab = open_in(13, "n e n n w +w", frame_rate: smoothly)
   aim(tab, "up and left")
   serve = Drawn { arc: [(1, 5), (2, 4), (3, 3), (4, 2), (5, 1)], cross: (3, 3), ring: (5, 1) }
   expect drawn(tab) == serve
@@ -61,14 +56,14 @@ test "the arc bends at a wedged piano, before the swing, during it and after it"
 }
 
 test "the arc shows the winning serve in Lullaby Strait" {
-  tab = open_at(9, "+e s w s")
+  tab = open_in(9, "+e s w s", frame_rate: smoothly)
   aim(tab, "down and right")
   expect drawn(tab)
     == Drawn { arc: [(5, 2), (4, 3), (3, 4), (2, 5), (1, 6)], cross: (3, 4), ring: (1, 6) }
 }
 
 test "the arc allows for a step that would hold the piano, until the step is undone" {
-  tab = open_at(9, "+e s w s !se . . . . . . .")
+  tab = open_in(9, "+e s w s !se . . . . . . .", frame_rate: smoothly)
   straight = Drawn { arc: [(5, 2), (6, 1)], ring: (6, 1) }
   bent = Drawn { arc: [(5, 2), (4, 1)], ring: (4, 1) }
   expect drawn(tab) == straight
@@ -88,14 +83,14 @@ test "the arc allows for a step that would hold the piano, until the step is und
 }
 
 test "the arc bends at a piano that has yet to roll into its way" {
-  tab = open_at(9, "")
+  tab = open_in(9, frame_rate: smoothly)
   aim(tab, "down and right")
   expect drawn(tab)
     == Drawn { arc: [(3, 3), (2, 4), (1, 5), (0, 6), (-1, 7)], cross: (1, 5), ring: (-1, 7) }
 }
 
 test "the arc ends at the funnel, and nothing is asked for beyond it" {
-  tab = open_at(1, "n e")
+  tab = open_in(1, "n e", frame_rate: smoothly)
   aim(tab, "right")
   expect drawn(tab) == Drawn { arc: [(2, 4), (2, 5)] } and tab.count(css(".need b")) == 0
   play(tab, "!e")
@@ -128,7 +123,7 @@ test "from any side, the arc ends against the funnel, before the swing and after
     (". . . . . e e e", Heading.n, ""),
   )
 
-  tab = open_at(1, moves)
+  tab = open_in(1, moves, frame_rate: smoothly)
   aim(tab, way.words)
   aimed = last_dot(tab, ".dots.ahead")
   expect is_on_the_funnel(aimed)
@@ -137,14 +132,14 @@ test "from any side, the arc ends against the funnel, before the swing and after
 }
 
 test "a ball that's hit out to sea is said to be heading there" {
-  tab = open_at(4, "!n .")
+  tab = open_in(4, "!n .", frame_rate: smoothly)
   expect status(tab) == "The ball is heading for the sea."
   play(tab, ".")
   expect status(tab).starts_with("Plop")
 }
 
 test "a missing table doesn't cut the arc short" {
-  tab = open_at(1, "s")
+  tab = open_in(1, "s", frame_rate: smoothly)
   aim(tab, "right")
   expect drawn(tab)
     == Drawn { arc: [(4, 3), (4, 4), (4, 5), (4, 6), (4, 7)], cross: (4, 5), ring: (4, 7) }
@@ -206,7 +201,7 @@ type Strays = List<Move> where it.size <= 4
 test "whichever move is shown, the ball follows its arc" (crossing: u8, turns: u8, strays: Strays) {
   set_time_limit(120s)
   number = obstructed[Int(crossing) % obstructed.size]
-  (tab, route) = (open_at(number, ""), crossings[number - 1].route())
+  (tab, route) = (open_in(number, frame_rate: smoothly), crossings[number - 1].route())
   var rally = crossings[number - 1].start()
   for move in route[..Int(turns) % route.size] + strays {
     rally = rally.after(move) else continue

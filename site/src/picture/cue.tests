@@ -1,16 +1,12 @@
-import test_tabs { BrowserTab, css, open_blank_tab, open_tab, wait }
-import ../helpers { Silence, ask, is_at, make, play, said, sail_to, score }
-import ../poses { open_at }
+import test_tabs { BrowserTab, css, wait }
+import ../helpers { Silence, ask, is_at, make, open_in, open_in_window, play, said, sail_to, score }
 import ../rules/plan { read_moves }
 import ../speaker { Speaker }
 
 with test_tabs, Speaker = Silence {}
 
 fn watch_in(crossing: Int, moves: Str) -> BrowserTab {
-  tab = open_tab("/")
-  tab.set_frame_rate(4)
-  sail_to(tab, crossing)
-  play(tab, moves)
+  tab = open_in(crossing, moves)
   _ = ask(tab)
   tab
 }
@@ -95,7 +91,7 @@ test "move by move, he marks each move, and outlines its button only with the ri
 
 test "each mark lies the way that its move goes, and a click goes through it to the deck" {
   set_time_limit(120s)
-  tab = open_at(1280, 800, 3, "")
+  tab = open_in_window(1280, 800, 3)
   for button in ["How am I doing?", "Show me, move by move"] { tab.click(button) }
   for turn, move in read_moves(". . n w w +n e e !w") {
     if move is :swing(_) { tab.click("Swing") }
@@ -118,14 +114,7 @@ test "each mark lies the way that its move goes, and a click goes through it to 
 test "on a phone his mark and his outline are in view, and a tap still aims before it hits" {
   set_time_limit(120s)
   (width, height) = each((375, 667), (844, 390))
-  tab = open_blank_tab()
-  tab.add_touch_screen()
-  tab.visit("/")
-  tab.set_frame_rate(4)
-  tab.set_reduced_motion(true)
-  tab.resize(width, height)
-  sail_to(tab, 2)
-  play(tab, "n . . n w w")
+  tab = open_in_window(width, height, 2, "n . . n w w", has_touch: true)
   for (button, aim, turn) in [
     ("Swing", "Swing right", "6"),
     ("Swing up", "Swing up", "6"),

@@ -1,6 +1,5 @@
 import test_tabs { BoundingBox, BrowserTab, css }
-import ../helpers { Silence, play, sail_to, status }
-import ../poses { open_at }
+import ../helpers { Silence, open_in_window, play, sail_to, status }
 import ../rules/grid { Heading }
 import ../rules/voyage { crossings }
 import ../speaker { Speaker }
@@ -15,7 +14,7 @@ fn pointer(tab: BrowserTab) -> BoundingBox? {
 fn middle(box: BoundingBox) -> (F64, F64) { (box.x + box.width / 2.0, box.y + box.height / 2.0) }
 
 test "a ball that's hit off the top of the picture is pointed to, above the player" {
-  tab = open_at(1280, 800, 4, "!n .")
+  tab = open_in_window(1280, 800, 4, "!n .")
   for line in ["The ball is heading for the sea.", "Plop"] {
     box = pointer(tab) else panic("there's no pointer")
     (scene, player) = (tab.bounding_box(css(".scene")), tab.bounding_box(css(".piece.of-player")))
@@ -32,7 +31,7 @@ test "a ball that's hit off the top of the picture is pointed to, above the play
 }
 
 test "on a phone, a ball that's hit over the bow is pointed to at the right edge" {
-  tab = open_at(375, 667, 15, "!e .")
+  tab = open_in_window(375, 667, 15, "!e .")
   box = pointer(tab) else panic("there's no pointer")
   expect 345.0 <= box.x + box.width <= 375.0
 }
@@ -100,7 +99,7 @@ const serves: List<(Int, List<Heading>)> = [
 test "in each layout, whichever way the ball goes, it's in the picture or pointed to" {
   set_time_limit(120s)
   window = views[each(0..views.size)]
-  tab = open_at(window.width, window.height, 1, "")
+  tab = open_in_window(window.width, window.height, 1)
   for (crossing, ways) in serves {
     sail_to(tab, crossing)
     for way in ways {
@@ -119,7 +118,7 @@ test "in each layout, whichever way the ball goes, it's in the picture or pointe
 test "the pointer keeps off the mumble as the ball leaves from near the top rail" {
   set_time_limit(120s)
   window = views[each(0..views.size)]
-  tab = open_at(window.width, window.height, 1, "")
+  tab = open_in_window(window.width, window.height, 1)
   for (crossing, stroll, ways) in [
     (14, "n e", [Heading.e, :se]),
     (3, ". w w w n n", [Heading.n, :nw]),
@@ -141,7 +140,7 @@ test "the pointer keeps off the mumble as the ball leaves from near the top rail
 test "the steward's rally in Drowse Head crosses water, with no pointer and no word of the sea" {
   set_time_limit(120s)
   (width, height) = each((375, 667), (1280, 800))
-  tab = open_at(width, height, 5, "")
+  tab = open_in_window(width, height, 5)
   for move in crossings[4].solution.words() {
     play(tab, move)
     expect pointer(tab) is none and not status(tab).contains("sea")
