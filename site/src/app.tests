@@ -1,5 +1,5 @@
 import test_tabs { css, open_tab }
-import ./helpers { Silence, is_at, play, score, status }
+import ./helpers { Silence, is_at, play, score, status, turn }
 
 with test_tabs, Speaker = Silence {}
 
@@ -45,7 +45,7 @@ test "a refused move says why, and takes no turn" {
   tab.click("Wedge")
   expect status(tab) == "You have no wedge in your pocket."
   play(tab, "w w")
-  expect status(tab) == "There's no room there." and score(tab)[2] == "1"
+  expect status(tab) == "There's no room there." and turn(tab) == 1
   play(tab, "!e")
   tab.click("Swing")
   expect status(tab) == "The ball is still in the air."
@@ -72,9 +72,9 @@ test "every way of undoing goes back through a long rally, a turn at a time" {
   tab = open_tab("/")
   tab.set_frame_rate(4)
   play(tab, "w " + ". ".repeat(128) + "n")
-  for turn in reverse 0..130 {
+  for reached in reverse 0..130 {
     if key is some(name) { tab.press(name) } else { tab.click("Undo") }
-    expect score(tab)[2] == "{turn}"
+    expect turn(tab) == reached
   }
 
   play(tab, "")
@@ -88,8 +88,8 @@ test "a long rally can be started over, and all of it redone" {
   tab.set_frame_rate(4)
   play(tab, "w " + ". ".repeat(128) + "n")
   if uses_keys { tab.press("r") } else { tab.click("Start over") }
-  for turn in 0..130 {
-    expect score(tab)[2] == "{turn}"
+  for reached in 0..130 {
+    expect turn(tab) == reached
     if uses_keys { tab.press("y") } else { tab.click("Redo") }
   }
 

@@ -1,7 +1,7 @@
 // Which way the bat is aimed, when nobody has aimed it on this turn.
 import random
 import test_tabs { BrowserTab, css, open_tab }
-import ./helpers { Silence, exhaust, is_at, lit, open_in, press_all, sail_to, score }
+import ./helpers { Silence, exhaust, is_at, lit, open_in, press_all, sail_to, turn }
 import ./rules/grid { Heading }
 import ./rules/plan { read_moves }
 import ./rules/rally { Move }
@@ -21,13 +21,13 @@ test "redoing to the second swing in Port Reveille aims it, so Space keeps the t
   press_all(tab, "y ".repeat(14))
   expect lit(tab) == "Swing left"
   tab.press("space")
-  expect score(tab)[2] == "15" and exhaust(tab, "Redo") == 9
+  expect turn(tab) == 15 and exhaust(tab, "Redo") == 9
 }
 
 test "so does making the moves again in Lullaby Strait" {
   tab = start_over_and_reload(9, "+e s w s !se . .")
   press_all(tab, "w right down left down s space")
-  expect score(tab)[2] == "5" and exhaust(tab, "Redo") == 2
+  expect turn(tab) == 5 and exhaust(tab, "Redo") == 2
 }
 
 // The bat can be raised on turns 0 to 4, and on turn 14.
@@ -59,20 +59,20 @@ test "however a turn is reached, the bat is aimed at its undone swing, or else a
   set_time_limit(120s)
   (tab, moves) = (start_over_and_reload(15, two_swings), read_moves(two_swings))
   other = open_tab("/")
-  var dice = random.new(each(1, 2, 3)), turn = 0, last_aimed = Heading.e
+  var dice = random.new(each(1, 2, 3)), reached = 0, last_aimed = Heading.e
   for _ in 0..30 {
     (means, goal) = (Means.all[dice.below(Means.all.size)], stops[dice.below(stops.size)])
-    if goal == turn or (means == :same_moves and goal < turn) { continue }
+    if goal == reached or (means == :same_moves and goal < reached) { continue }
     match means {
       :start_over => {
         tab.press("r")
         undo_or_redo(tab, 0, goal)
       }
-      :same_moves => for move in moves[turn..goal] {
+      :same_moves => for move in moves[reached..goal] {
         for key in keys_for(move).words() { tab.press(key) }
       }
-      :another_tab => undo_or_redo(other, turn, goal)
-      else => undo_or_redo(tab, turn, goal)
+      :another_tab => undo_or_redo(other, reached, goal)
+      else => undo_or_redo(tab, reached, goal)
     }
 
     if means == :reload { tab.reload() }
@@ -80,26 +80,29 @@ test "however a turn is reached, the bat is aimed at its undone swing, or else a
       for number in [1, 15] { sail_to(tab, number) }
     }
 
-    if means == :same_moves { last_aimed = last_swing(moves[turn..goal]) else last_aimed }
-    if means is :reload | :chart | :another_tab { last_aimed = last_swing(moves[..goal]) else :e }
-    turn = goal
-    expect score(tab)[2] == "{turn}"
-    if turn > 4 and turn != 14 { continue }
+    if means == :same_moves {
+      last_aimed = last_swing(moves[reached..goal]) else last_aimed
+    }
 
-    aim = if moves[turn] is :swing(way) { way } else { last_aimed }
+    if means is :reload | :chart | :another_tab { last_aimed = last_swing(moves[..goal]) else :e }
+    reached = goal
+    expect turn(tab) == reached
+    if reached > 4 and reached != 14 { continue }
+
+    aim = if moves[reached] is :swing(way) { way } else { last_aimed }
     tab.press("s")
     expect lit(tab) == "Swing {aim.words}"
     tab.press("escape")
 
     // An arrow takes it from there, and it stays put when the bat is lowered.
-    if turn != 4 or dice.below(2) == 0 { continue }
+    if reached != 4 or dice.below(2) == 0 { continue }
     for key in ["s", "up", "escape", "s"] { tab.press(key) }
     last_aimed = :nw
     expect lit(tab) == "Swing up and left"
     for key in ["z", "y"] { tab.press(key) }
   }
 
-  expect turn + exhaust(tab, "Redo") == moves.size
+  expect reached + exhaust(tab, "Redo") == moves.size
 }
 
 test "a resting mouse doesn't aim the bat, but once it stirs, its aim outlasts its leaving" {
@@ -111,5 +114,5 @@ test "a resting mouse doesn't aim the bat, but once it stirs, its aim outlasts i
   expect lit(tab) == "Swing up"
   tab.point_at(css(".slate"), 4.0, 200.0)
   press_all(tab, "space")
-  expect score(tab)[2] == "1" and is_at(tab, ".shadow", 1, 1)
+  expect turn(tab) == 1 and is_at(tab, ".shadow", 1, 1)
 }

@@ -1,7 +1,6 @@
 // No claim says what's drawn, so these read the board back on every crossing.
 import test_tabs { BrowserTab, css, wait }
-import ./helpers { Silence, make, open_in }
-import ./rules/grid { Square }
+import ./helpers { Silence, has_one_at, make, open_in }
 import ./rules/rally { Move, Rally }
 import ./rules/voyage { crossings }
 import ./speaker { Speaker }
@@ -39,11 +38,6 @@ fn expect_deck(tab: BrowserTab, rally: Rally) {
   } else {
     expect tab.count(css(".shadow")) == 0
   }
-}
-
-fn has_one_at(tab: BrowserTab, selector: Str, square: Square) -> Bool {
-  place = "translate({square.x * 100 + 50} {square.y * 100 + 50})"
-  tab.count(css("{selector}[transform='{place}']")) == 1
 }
 
 test "the tilts and the deck are shown truly on each turn of a rally, and as each is undone" {

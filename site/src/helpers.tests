@@ -1,5 +1,6 @@
 // What the page tests share: opening a tab, playing in it, and reading it back.
 import test_tabs { BoundingBox, BrowserTab, css, open_blank_tab, wait }
+import ./rules/grid { Square }
 import ./rules/plan { read_moves }
 import ./rules/rally { Move }
 import ./speaker { Speaker, Tone }
@@ -50,9 +51,19 @@ pub fn open_in_window(
   open_in(crossing, moves: moves, screen: screen, has_touch: has_touch, has_reduced_motion: true)
 }
 
+pub table tool_for(move: Move) -> Str {
+  :swing(_) => "Swing"
+  :wedge(_) => "Wedge"
+  else      => "Step"
+}
+
+// Each turn begins with Step chosen, so that takes no click.
+pub fn choose_tool_for(tab: BrowserTab, move: Move) {
+  if tool_for(move) != "Step" { tab.click(tool_for(move)) }
+}
+
 pub fn make(tab: BrowserTab, move: Move) {
-  if move is :swing(_) { tab.click("Swing") }
-  if move is :wedge(_) { tab.click("Wedge") }
+  choose_tool_for(tab, move)
   tab.click(words.for_move(move))
 }
 
@@ -67,8 +78,27 @@ pub fn press_all(tab: BrowserTab, keys: Str) {
   wait(3s)
 }
 
+pub fn tap_all(tab: BrowserTab, targets: [Text]) {
+  for target in targets {
+    tab.tap(target)
+    wait(1s)
+  }
+}
+
+pub fn click_all(tab: BrowserTab, buttons: [Text]) {
+  for button in buttons { tab.click(button) }
+}
+
+// It's none if there's no such element.
+pub fn attribute_of(tab: BrowserTab, selector: Str, name: Str) -> Text? {
+  if tab.count(css(selector)) == 0 { none } else { tab.attribute(css(selector), name) }
+}
+
 // The direction whose button is lit.
-pub fn lit(tab: BrowserTab) -> Text? { tab.attribute(css(".pad .bright"), "aria-label") }
+pub fn lit(tab: BrowserTab) -> Text? { attribute_of(tab, ".pad .bright", "aria-label") }
+
+// The coming tilt that the ghosts look ahead to, as it's numbered.
+pub fn looked_at(tab: BrowserTab) -> Text { tab.texts(css(".looked-at .when")).join(" and ") }
 
 pub fn status(tab: BrowserTab) -> Text { tab.texts(css(".report [role=status]")).join("") }
 
@@ -87,9 +117,19 @@ pub fn ask(tab: BrowserTab, button: Str = "How am I doing?") -> Text {
 // The returns, the spare wedges and the turns.
 pub fn score(tab: BrowserTab) -> List<Text> { tab.texts(css(".crossing dd")) }
 
+pub fn turn(tab: BrowserTab) -> Int { score(tab)[2].to_int() else panic("Turns shows no number") }
+
+// This sum is the tests' own, so that a slip in the picture's can't pass.
+fn middle_of(x: Int, y: Int) -> Text { "translate({x * 100 + 50} {y * 100 + 50})" }
+
 // Whether something is drawn in the middle of a square.
 pub fn is_at(tab: BrowserTab, selector: Str, x: Int, y: Int) -> Bool {
-  tab.attribute(css(selector), "transform") == "translate({x * 100 + 50} {y * 100 + 50})"
+  tab.attribute(css(selector), "transform") == middle_of(x, y)
+}
+
+// The same for just one of several things, such as the wedges.
+pub fn has_one_at(tab: BrowserTab, selector: Str, square: Square) -> Bool {
+  tab.count(css("{selector}[transform='{middle_of(square.x, square.y)}']")) == 1
 }
 
 // Crossings are numbered from 1, as they are on the chart.

@@ -1,5 +1,7 @@
 import test_tabs { css, open_tab }
-import ./helpers { Silence, exhaust, is_at, open_in, play, press_all, score, status }
+import ./helpers {
+  Silence, exhaust, is_at, looked_at, open_in, play, press_all, score, status, turn,
+}
 import ./rules/voyage { crossings }
 import ./speaker { Speaker }
 
@@ -12,7 +14,7 @@ test "a rally can be played, undone and redone from the keyboard" {
   press_all(tab, "z backspace ctrl+z y")
   expect score(tab) == ["0 of 1", "0", "8"]
   press_all(tab, "r up left down down right right")
-  expect is_at(tab, ".piece.of-player", 2, 3) and score(tab)[2] == "6"
+  expect is_at(tab, ".piece.of-player", 2, 3) and turn(tab) == 6
 }
 
 test "the arrows bring the aim round a notch at a time, and Escape lowers the bat" {
@@ -22,24 +24,24 @@ test "the arrows bring the aim round a notch at a time, and Escape lowers the ba
   press_all(tab, "down down")
   expect is_at(tab, ".cross", 1, 5)
   press_all(tab, "up left")
-  expect is_at(tab, ".cross", -2, -1) and score(tab)[2] == "0"
+  expect is_at(tab, ".cross", -2, -1) and turn(tab) == 0
   press_all(tab, "escape space")
-  expect tab.count(css(".cross")) == 0 and score(tab)[2] == "1"
+  expect tab.count(css(".cross")) == 0 and turn(tab) == 1
 }
 
 test "L looks further ahead, until the next move" {
   tab = open_tab("/")
   press_all(tab, "l")
-  expect is_at(tab, ".foreseen.of-table", 3, 2) and tab.texts(css(".looked-at .when")) == ["2"]
+  expect is_at(tab, ".foreseen.of-table", 3, 2) and looked_at(tab) == "2"
   press_all(tab, "space")
-  expect tab.texts(css(".looked-at .when")) == ["next"]
+  expect looked_at(tab) == "next"
 }
 
 test "Space waits, even while a button that was clicked still has the focus" {
   tab = open_tab("/")
   tab.click("Step up")
   press_all(tab, "space w")
-  expect is_at(tab, ".piece.of-player", 1, 1) and score(tab)[2] == "2"
+  expect is_at(tab, ".piece.of-player", 1, 1) and turn(tab) == 2
   expect status(tab) == "You have no wedge in your pocket."
 }
 
@@ -48,7 +50,7 @@ test "Space sails on, but only once the finish has been seen" {
   press_all(tab, "s " + "space ".repeat(11))
   expect tab.is_visible("Crossing 1 of 15")
   press_all(tab, "space")
-  expect tab.is_visible("Crossing 2 of 15") and score(tab)[2] == "0"
+  expect tab.is_visible("Crossing 2 of 15") and turn(tab) == 0
   press_all(tab, "up")
   expect is_at(tab, ".piece.of-player", 3, 3)
 }
@@ -116,18 +118,18 @@ test "after Tab, Space waits again once the player has gone back to the game" {
     else => press_all(tab, "space tab tab tab space")
   }
 
-  expect score(tab)[2] == "2"
+  expect turn(tab) == 2
   press_all(tab, "space space")
-  expect score(tab)[2] == "4"
+  expect turn(tab) == 4
 }
 
 test "L goes round the ten tilts, until a tool is chosen" {
   tab = open_tab("/")
   for (keys, tilt) in [("l ".repeat(9), "10"), ("l", "next"), ("l l", "3"), ("s", "next")] {
     press_all(tab, keys)
-    expect tab.texts(css(".looked-at .when")) == [tilt]
+    expect looked_at(tab) == tilt
   }
 
   press_all(tab, "space space ctrl+z ctrl+z ctrl+shift+z")
-  expect score(tab)[2] == "1" and exhaust(tab, "Redo") == 1
+  expect turn(tab) == 1 and exhaust(tab, "Redo") == 1
 }

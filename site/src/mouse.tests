@@ -2,7 +2,10 @@
 import json { Json }
 import random
 import test_tabs { BrowserTab, css, wait }
-import ./helpers { Silence, is_at, lit, open_in, open_in_window, press_all, score }
+import ./helpers {
+  Silence, attribute_of, choose_tool_for, is_at, lit, looked_at, open_in, open_in_window, press_all,
+  turn,
+}
 import ./picture/chalk { center }
 import ./picture/shot { dots }
 import ./rules/course { course_of }
@@ -21,7 +24,7 @@ fn click_where_it_is(tab: BrowserTab) {
 
 test "in Nocturne Bank, the arc shows that a second Step right would lose the ball" {
   tab = open_in(13, "n e n n w +w !nw w w . . . e")
-  expect score(tab)[2] == "13" and is_at(tab, ".ring", 5, -1)
+  expect turn(tab) == 13 and is_at(tab, ".ring", 5, -1)
 }
 
 test "the ghosts allow for the button that was clicked, but after a key only once the mouse stirs" {
@@ -40,12 +43,12 @@ test "in Bolster Bay, the ghosts show that another click on the deck would pick 
   tab.click("Wedge")
   tab.click(css("[data-move='Wedge right'] rect"))
   wait(3s)
-  expect score(tab)[2] == "5" and is_at(tab, ".foreseen.of-table", 2, 0)
+  expect turn(tab) == 5 and is_at(tab, ".foreseen.of-table", 2, 0)
 }
 
 test "in The Elevenses, the click that catches the ball aims it the way that another would hit" {
   tab = open_in(8, "n n n e !e . . e s +e . . n w")
-  expect score(tab)[2] == "14" and lit(tab) == "Swing left" and is_at(tab, ".cross", -2, 1)
+  expect turn(tab) == 14 and lit(tab) == "Swing left" and is_at(tab, ".cross", -2, 1)
   tab.hover("Undo")
   expect lit(tab) == "Swing left"
 }
@@ -63,11 +66,11 @@ test "while the keys play, the tilts slide under a resting mouse and it looks at
   tab = open_in(1)
   tab.set_reduced_motion(true)
   tab.point_at(css(".tilts li:nth-child(4)"), 20.0, 20.0)
-  expect tab.texts(css(".looked-at .when")) == ["4"]
+  expect looked_at(tab) == "4"
   press_all(tab, "space")
-  expect tab.texts(css(".looked-at .when")) == ["next"]
+  expect looked_at(tab) == "next"
   tab.point_at(css(".tilts li:nth-child(4)"), 21.0, 20.0)
-  expect tab.texts(css(".looked-at .when")) == ["4"]
+  expect looked_at(tab) == "4"
 }
 
 test "a lifted finger points at nothing, and nor does a mouse that's been left for it" {
@@ -77,14 +80,14 @@ test "a lifted finger points at nothing, and nor does a mouse that's been left f
   if each(true, false) { tab.finger_move("Step right", 18.0, 14.0) }
   tab.finger_up()
   wait(3s)
-  expect score(tab)[2] == "1" and is_at(tab, ".foreseen.of-table", 3, 2)
+  expect turn(tab) == 1 and is_at(tab, ".foreseen.of-table", 3, 2)
 }
 
 test "L looks further ahead from the move that the mouse is on" {
   tab = open_in(1, "e")
   tab.hover("Step right")
   press_all(tab, "shift l")
-  expect is_at(tab, ".foreseen.of-table", 3, 3) and tab.texts(css(".looked-at .when")) == ["2"]
+  expect is_at(tab, ".foreseen.of-table", 3, 3) and looked_at(tab) == "2"
 }
 
 data Save { moves: List<Move>, turn: Int }
@@ -104,8 +107,7 @@ fn drawn(tab: BrowserTab) -> Picture {
     tab.attribute(css(":nth-child({i + 1} of .foreseen)"), "transform") else ""
   })
 
-  arc = css(".dots.ahead")
-  (ghosts, if tab.count(arc) == 0 { none } else { tab.attribute(arc, "d") })
+  (ghosts, attribute_of(tab, ".dots.ahead", "d"))
 }
 
 fn picture_of(move: Move, rally: Rally) -> Picture {
@@ -126,8 +128,7 @@ test "wherever the mouse has been left, a click makes the move that's drawn" {
   (tab, crossing) = (open_in_window(1280, 800, number), crossings[number - 1])
   var dice = random.new(number)
   for done, move in crossing.route()[..15] {
-    if move is :swing(_) { tab.click("Swing") }
-    if move is :wedge(_) { tab.click("Wedge") }
+    choose_tool_for(tab, move)
     name = words.for_move(move)
     target = if is_on_deck { css("[data-move='{name}'] rect:first-of-type") } else { name }
     box = tab.bounding_box(target)

@@ -1,11 +1,11 @@
 import test_tabs { BrowserTab, css, open_blank_tab, open_tab }
-import ./helpers { Silence, exhaust, is_at, make, play, sail_to, score, status }
+import ./helpers { Silence, click_all, exhaust, is_at, make, play, sail_to, score, status, turn }
 import ./rules/plan { read_moves }
+import ./rules/voyage { first_rally, nine_waits }
 import ./speaker { Speaker }
 
 with test_tabs, Speaker = Silence {}
 
-const first_rally = "!e . . . . . . . . ."
 const one_roll = ". . . . . . "
 
 test "the whole voyage can be sailed" {
@@ -38,12 +38,6 @@ test "the chart keeps the best of several rallies, and stars only the shortest" 
     tab.click("Close")
     tab.click("Start over")
   }
-}
-
-const nine_waits = ". . . . . . . . ."
-
-fn click_all(tab: BrowserTab, buttons: [Text]) {
-  for button in buttons { tab.click(button) }
 }
 
 fn first_score(tab: BrowserTab) -> Text {
@@ -172,7 +166,7 @@ test "a score and a rally from before help was counted open as unhelped" {
 
   tab.visit("/")
   if not is_a_score {
-    expect score(tab)[2] == "1"
+    expect turn(tab) == 1
     play(tab, nine_waits)
   }
 
@@ -202,7 +196,7 @@ test "choosing the crossing that's under way keeps its turns, and another starts
   tab = open_tab("/")
   play(tab, "!e .")
   sail_to(tab, 1)
-  expect score(tab)[2] == "2"
+  expect turn(tab) == 2
   tab.click("Wait")
   sail_to(tab, 15)
   expect score(tab) == ["0 of 2", "1", "0"] and tab.is_disabled("Undo")

@@ -1,10 +1,10 @@
 import random
 import test_tabs { BrowserTab, css, open_blank_tab, open_tab, wait }
 import ./helpers {
-  Silence, deck_shown, exhaust, is_at, make, open_in, play, sail_to, score, status,
+  Silence, deck_shown, exhaust, is_at, make, open_in, play, sail_to, score, status, turn,
 }
 import ./rules/plan { read_moves }
-import ./rules/voyage { crossings }
+import ./rules/voyage { crossings, first_rally }
 import ./speaker { Speaker }
 import ./words
 
@@ -21,7 +21,7 @@ fn expect_bolster_bay_as_left(tab: BrowserTab) {
   play(tab, "")
   expect score(tab) == ["0 of 1", "0", "7"]
   expect is_at(tab, ".piece.of-player", 4, 2) and is_at(tab, ".piece.of-wedge", 3, 1)
-  expect exhaust(tab, "Redo") == 3 and score(tab)[2] == "10" and is_at(tab, ".shadow", 3, 2)
+  expect exhaust(tab, "Redo") == 3 and turn(tab) == 10 and is_at(tab, ".shadow", 3, 2)
   expect exhaust(tab, "Undo") == 10 and is_at(tab, ".piece.of-player", 5, 3)
 }
 
@@ -30,9 +30,9 @@ test "an unfinished rally and a lost one outlast the chart and a reload" {
   sail_to(tab, 4)
   play(tab, "!n . .")
   tab.reload()
-  expect score(tab)[2] == "3" and status(tab).starts_with("Plop")
+  expect turn(tab) == 3 and status(tab).starts_with("Plop")
   tab.click("Undo")
-  expect score(tab)[2] == "2"
+  expect turn(tab) == 2
   sail_to(tab, 3)
   expect_bolster_bay_as_left(tab)
 }
@@ -42,7 +42,7 @@ test "only a move wipes turns, and no other button or key does" {
   tab = open_in_bolster_bay()
   for button in ["Mute", "Unmute", "How to play", "Close", "Chart", "Close", "Swing", "Wedge"] {
     tab.click(button)
-    expect score(tab)[2] == "7"
+    expect turn(tab) == 7
   }
 
   for button in ["Ask the steward for a hint", "Show me, move by move", "That will be all"] {
@@ -59,15 +59,15 @@ test "only a move wipes turns, and no other button or key does" {
 
 test "a complete rally outlasts Sail on, and can be redone after Start over and a reload" {
   tab = open_tab("/")
-  play(tab, "!e . . . . . . . . .")
+  play(tab, first_rally)
   tab.click("Sail on")
   sail_to(tab, 1)
   expect status(tab).starts_with("Rally complete in 10 turns.")
   tab.click("Undo")
-  expect score(tab)[2] == "9"
+  expect turn(tab) == 9
   tab.click("Start over")
   tab.reload()
-  expect score(tab)[2] == "0" and exhaust(tab, "Redo") == 10
+  expect turn(tab) == 0 and exhaust(tab, "Redo") == 10
   expect status(tab).starts_with("Rally complete in 10 turns.")
   tab.click("Chart")
   expect tab.texts(css(".best"))[0] == "★ 10 turns"
@@ -78,7 +78,7 @@ test "a rally opens just where it was, with no replay and no sound" {
   sail_to(tab, 2)
   play(tab, ". . n n w w !e .")
   sail_to(tab, 1)
-  play(tab, "!e . . . . . . . . .")
+  play(tab, first_rally)
   tones = Speaker.play.calls.size
   if way_back == "Sail on" { tab.click("Sail on") } else { sail_to(tab, 2) }
   if way_back == "a reload" { tab.reload() }
@@ -125,11 +125,11 @@ test "a save from before rallies were kept opens, and a spoiled rally costs noth
   tab.store(:local, "rally/Bolster Bay", spoiled)
   tab.store(:local, "rally/Forty Winks", `{"moves":[{"step":"s"},"wait"],"turn":1}`)
   tab.reload()
-  expect score(tab)[2] == "1"
+  expect turn(tab) == 1
   sail_to(tab, 3)
-  expect score(tab)[2] == "0" and tab.is_disabled("Redo")
+  expect turn(tab) == 0 and tab.is_disabled("Redo")
   sail_to(tab, 4)
-  expect score(tab)[2] == "1" and tab.is_enabled("Redo")
+  expect turn(tab) == 1 and tab.is_enabled("Redo")
   tab.click("Chart")
   expect tab.texts(css(".best"))[0] == "★ 10 turns"
 }
@@ -156,10 +156,10 @@ test "a rally of three thousand turns comes back, and can be wiped back to its s
   tab.set_frame_rate(4)
   tab.click("Redo")
   tab.reload()
-  expect score(tab)[2] == "2999" and exhaust(tab, "Redo") == 1
+  expect turn(tab) == 2999 and exhaust(tab, "Redo") == 1
   tab.click("Start over")
   wait(5s)
-  expect score(tab)[2] == "0" and is_at(tab, ".piece.of-player", 1, 2)
+  expect turn(tab) == 0 and is_at(tab, ".piece.of-player", 1, 2)
 }
 
 test "if the browser won't save, it says so, and rallies last until a reload" {
@@ -173,11 +173,11 @@ test "if the browser won't save, it says so, and rallies last until a reload" {
   sail_to(tab, 2)
   play(tab, ". . .")
   sail_to(tab, 1)
-  expect score(tab)[2] == "2" and tab.is_enabled("Redo")
+  expect turn(tab) == 2 and tab.is_enabled("Redo")
   sail_to(tab, 2)
-  expect score(tab)[2] == "3"
+  expect turn(tab) == 3
   tab.reload()
-  expect tab.is_visible("Crossing 1 of 15") and score(tab)[2] == "1"
+  expect tab.is_visible("Crossing 1 of 15") and turn(tab) == 1
 }
 
 test "a rally that couldn't be saved gives way to a later change, in this tab or another" {
@@ -187,7 +187,7 @@ test "a rally that couldn't be saved gives way to a later change, in this tab or
   first.set_storage_full(false)
   if is_elsewhere { play(second, "n") } else { first.click("Undo") }
   for number in [2, 1] { sail_to(first, number) }
-  expect score(first)[2] == "1"
+  expect turn(first) == 1
 }
 
 test "a press that changes nothing doesn't replace another tab's rally" {
@@ -197,7 +197,7 @@ test "a press that changes nothing doesn't replace another tab's rally" {
   tab.press(each("z", "y", "r", "w"))
   tab.click("Swing")
   for number in [2, 1] { sail_to(tab, number) }
-  expect score(tab)[2] == "2"
+  expect turn(tab) == 2
 }
 
 // A rally as its player remembers it. There's just one for a crossing, whichever tab it's played
@@ -213,7 +213,7 @@ data Seat { tab: BrowserTab, index: Int = 0 }
 
 fn Seat.expect_to_show(self, memory: Memory) {
   expect @tab.is_visible("Crossing {@index + 1} of 15")
-  expect score(@tab)[2] == "{memory.done.size}"
+  expect turn(@tab) == memory.done.size
   expect deck_shown(@tab) == words.for_deck(memory.rally(@index).deck)
   expect @tab.is_disabled("Redo") == memory.undone.is_empty()
 }

@@ -1,6 +1,6 @@
 // Making the move that Redo would bring back.
 import test_tabs { BrowserTab, css, open_tab, wait }
-import ./helpers { Silence, exhaust, open_in, play, sail_to, score, status }
+import ./helpers { Silence, click_all, exhaust, open_in, play, sail_to, score, status, turn }
 import ./speaker { Speaker }
 
 with test_tabs, Speaker = Silence {}
@@ -11,21 +11,19 @@ fn open_with_undos(crossing: Int, moves: Str, undos: Int) -> BrowserTab {
   tab
 }
 
-fn turn(tab: BrowserTab) -> Text { score(tab)[2] }
-
 test "the Wait that was undone keeps the turns after it" {
   tab = open_with_undos(1, "!e . . . .", 3)
   play(tab, ".")
-  expect turn(tab) == "3" and exhaust(tab, "Redo") == 2 and turn(tab) == "5"
+  expect turn(tab) == 3 and exhaust(tab, "Redo") == 2 and turn(tab) == 5
 }
 
 test "a different move wipes them, and the old move doesn't bring them back" {
   tab = open_with_undos(1, "!e . . . .", 3)
   play(tab, "n")
-  expect turn(tab) == "3" and tab.is_disabled("Redo")
+  expect turn(tab) == 3 and tab.is_disabled("Redo")
   tab.click("Undo")
   play(tab, ".")
-  expect turn(tab) == "3" and tab.is_disabled("Redo")
+  expect turn(tab) == 3 and tab.is_disabled("Redo")
 }
 
 const bolster_bay = ". . n w w +n e e !w . ."
@@ -37,22 +35,22 @@ test "the same wedge keeps them, and a swing another way doesn't" {
   for _ in 0..5 { tab.click("Undo") }
   for _ in 0..2 { tab.click("Redo") }
   play(tab, "!e")
-  expect turn(tab) == "9" and tab.is_disabled("Redo")
+  expect turn(tab) == 9 and tab.is_disabled("Redo")
 }
 
 test "a step up isn't a wedge up" {
   tab = open_with_undos(3, bolster_bay, 6)
   play(tab, "n")
-  expect turn(tab) == "6" and tab.is_disabled("Redo")
+  expect turn(tab) == 6 and tab.is_disabled("Redo")
 }
 
 test "an opening that's walked again with the keys keeps the rest, through the chart and a reload" {
   tab = open_with_undos(4, "w w w w !e . . . . . . .", 0)
-  expect turn(tab) == "12"
+  expect turn(tab) == 12
   for key in ["r", "left", "left", "left", "left", "s", "space"] { tab.press(key) }
   for number in [2, 4] { sail_to(tab, number) }
   tab.reload()
-  expect turn(tab) == "5" and exhaust(tab, "Redo") == 7
+  expect turn(tab) == 5 and exhaust(tab, "Redo") == 7
   expect status(tab) == "There was no table under the bounce. Undo, and nobody need know."
 }
 
@@ -62,7 +60,7 @@ test "moves on the buttons and the deck mix with Redo, and the last one complete
     tab.click(target)
   }
 
-  expect turn(tab) == "3"
+  expect turn(tab) == 3
   for _ in 0..12 { tab.click("Redo") }
   play(tab, ".")
   expect status(tab) == "Rally complete in 16 turns. It can't be done in fewer."
@@ -73,7 +71,7 @@ test "a refused move wipes nothing" {
   tab = open_with_undos(2, "n . . .", 2)
   tab.press("left")
   expect status(tab) == "There's no room there."
-  expect turn(tab) == "2" and exhaust(tab, "Redo") == 2
+  expect turn(tab) == 2 and exhaust(tab, "Redo") == 2
   for _ in 0..2 { tab.click("Undo") }
   play(tab, ".")
   expect exhaust(tab, "Redo") == 1
@@ -86,9 +84,9 @@ test "taps that only aim wipe nothing, and nor does the tap that hits the same s
     wait(1s)
   }
 
-  expect turn(tab) == "4"
+  expect turn(tab) == 4
   tab.tap("Swing right")
-  expect turn(tab) == "5" and exhaust(tab, "Redo") == 2
+  expect turn(tab) == 5 and exhaust(tab, "Redo") == 2
 }
 
 test "five presses of Space after Start over keep the rest of 130 turns" {
@@ -96,17 +94,17 @@ test "five presses of Space after Start over keep the rest of 130 turns" {
   tab = open_with_undos(1, ". ".repeat(130), 0)
   tab.click("Start over")
   for _ in 0..5 { tab.press("space") }
-  expect turn(tab) == "5" and exhaust(tab, "Redo") == 125 and turn(tab) == "130"
+  expect turn(tab) == 5 and exhaust(tab, "Redo") == 125 and turn(tab) == 130
 }
 
 test "the steward's Do that keeps them too, after Wipe back" {
   tab = open_with_undos(4, "w w w w !e . . . .", 0)
   tab.click("How am I doing?")
   wait(1s)
-  for button in ["Wipe back", "Undo", "Undo", "Undo", "Show me, move by move"] { tab.click(button) }
+  click_all(tab, ["Wipe back", "Undo", "Undo", "Undo", "Show me, move by move"])
   wait(1s)
   tab.click("Do that")
-  expect turn(tab) == "5" and exhaust(tab, "Redo") == 4
+  expect turn(tab) == 5 and exhaust(tab, "Redo") == 4
 }
 
 test "a move that's made again is heard as it was, even while the picture is still rewinding" {

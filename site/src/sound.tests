@@ -1,5 +1,5 @@
 import test_tabs { open_tab }
-import ./helpers { Silence, play, score }
+import ./helpers { Silence, play, turn }
 
 test "a swing and a bounce are heard, but not an undo, nor anything once muted"
     with test_tabs, Speaker = Silence {} {
@@ -16,5 +16,5 @@ test "a swing and a bounce are heard, but not an undo, nor anything once muted"
 test "the browser's own speaker plays without a fault" with test_tabs {
   tab = open_tab("/")
   play(tab, "!e . .")
-  expect score(tab)[2] == "3"
+  expect turn(tab) == 3
 }

@@ -1,31 +1,26 @@
 import test_tabs { BrowserTab, css, open_tab, wait }
-import ./helpers { Silence, is_at, lit, open_in, open_in_window, play, score, status }
+import ./helpers {
+  Silence, is_at, lit, looked_at, open_in, open_in_window, play, score, status, tap_all, turn,
+}
 import ./rules/grid { Heading }
 import ./speaker { Speaker }
 
 with test_tabs, Speaker = Silence {}
 
-fn tap_all(tab: BrowserTab, targets: [Text]) {
-  for target in targets {
-    tab.tap(target)
-    wait(1s)
-  }
-}
-
 test "in Nocturne Bank a tap aims a swing and another hits it, where one click would" {
   tab = open_in(13)
   tap_all(tab, ["Step up", "Step right", "Step up", "Step up", "Step left", "Wedge", "Wedge left"])
   tap_all(tab, ["Swing", "Swing up and left"])
-  expect score(tab)[2] == "6" and is_at(tab, ".cross", 2, 2) and is_at(tab, ".ring", 0, 4)
+  expect turn(tab) == 6 and is_at(tab, ".cross", 2, 2) and is_at(tab, ".ring", 0, 4)
   tap_all(tab, ["Swing left"])
-  expect score(tab)[2] == "6" and is_at(tab, ".cross", 2, 1)
+  expect turn(tab) == 6 and is_at(tab, ".cross", 2, 1)
   tap_all(tab, ["Swing up and left", "Swing up and left"])
-  expect score(tab)[2] == "7" and is_at(tab, ".shadow", 4, 0)
+  expect turn(tab) == 7 and is_at(tab, ".shadow", 4, 0)
   tap_all(tab, ["Wait"])
-  expect score(tab)[2] == "8"
+  expect turn(tab) == 8
   tap_all(tab, ["Undo", "Undo"])
   play(tab, "!nw")
-  expect score(tab)[2] == "7"
+  expect turn(tab) == 7
 }
 
 fn open_on_a_phone(crossing: Int, moves: Str) -> BrowserTab {
@@ -42,7 +37,7 @@ fn touch(tab: BrowserTab, target: Str, slip: F64) {
 
 test "a finger hits a shot exactly when it was already aimed, wherever and however it lands" {
   set_time_limit(120s)
-  (crossing, moves, turn) = each((1, "e", 1), (15, "w w n n !w s +w n . . . . . .", 14))
+  (crossing, moves, before) = each((1, "e", 1), (15, "w w n n !w s +w n . . . . . .", 14))
   (is_on_deck, slip) = (each(false, true), each(0.0, 4.0))
   tab = open_on_a_phone(crossing, moves)
   tap_all(tab, ["Swing"])
@@ -52,14 +47,14 @@ test "a finger hits a shot exactly when it was already aimed, wherever and howev
     target = if is_on_deck { css("[data-move='{swing}'] rect:first-of-type") } else { swing }
 
     // The bat is raised with its arc already showing, the first way round.
-    expect (lit(tab) == swing) == (eighths == 0)
+    expect lit(tab) is some(aimed) and (aimed == swing) == (eighths == 0)
     if eighths > 0 {
       touch(tab, target, slip)
-      expect score(tab)[2] == "{turn}" and lit(tab) == swing
+      expect turn(tab) == before and lit(tab) == swing
     }
 
     touch(tab, target, slip)
-    expect score(tab)[2] == "{turn + 1}"
+    expect turn(tab) == before + 1
     tap_all(tab, ["Undo", "Swing"])
   }
 }
@@ -81,7 +76,7 @@ test "after a finger, the mouse, the keys and the steward still hit at once" {
     else => tab.tap("Do that")
   }
 
-  expect score(tab)[2] == "1"
+  expect turn(tab) == 1
 }
 
 test "the line and the help say how a finger aims, and the buttons stay put between its taps" {
@@ -106,9 +101,9 @@ test "the line and the help say how a finger aims, and the buttons stay put betw
 test "a tilt that a finger has tapped stays looked at, until the next move" {
   tab = open_tab("/")
   tap_all(tab, ["Step right", css(".tilts li:nth-child(4)")])
-  expect tab.texts(css(".looked-at .when")) == ["4"]
+  expect looked_at(tab) == "4"
   tap_all(tab, ["Wait"])
-  expect tab.texts(css(".looked-at .when")) == ["next"]
+  expect looked_at(tab) == "next"
 }
 
 test "after a tap the mouse can aim, while the line still speaks to the finger" {
@@ -118,7 +113,7 @@ test "after a tap the mouse can aim, while the line still speaks to the finger" 
   expect lit(tab) == "Swing down"
   expect status(tab) == "Tap a direction to aim. Tap the one that's aimed to hit."
   tap_all(tab, ["Swing down"])
-  expect score(tab)[2] == "1" and is_at(tab, ".shadow", 1, 3)
+  expect turn(tab) == 1 and is_at(tab, ".shadow", 1, 3)
 }
 
 test "a finger that slides on a move shows it until it's lifted" {

@@ -1,13 +1,13 @@
 import test_tabs { BrowserTab, css, open_tab, wait }
 import ../helpers {
-  Silence, ask, deck_shown, exhaust, is_at, open_in, play, said, sail_to, score, status,
+  Silence, ask, click_all, deck_shown, exhaust, is_at, open_in, play, said, sail_to, status, turn,
 }
 import ../rules/plan { read_moves }
+import ../rules/voyage { nine_waits }
 import ../speaker { Speaker }
 
 with test_tabs, Speaker = Silence {}
 
-const nine_waits = ". . . . . . . . ."
 const no_serve = "I can't see a serve in the next ten turns."
 
 // No time passes here, so he has none to think in. `left` counts any turns after these moves.
@@ -60,7 +60,7 @@ test "in Forty Winks he knows when the ball is past saving, and wipes back to th
   expect said(tab) == "This ball is past saving. There was a way at turn 7."
   expect status(tab).ends_with("nobody need know.")
   tab.click("Wipe back")
-  expect score(tab)[2] == "7" and exhaust(tab, "Redo") == 5
+  expect turn(tab) == 7 and exhaust(tab, "Redo") == 5
   tab.click("Show me, move by move")
   expect not tab.is_visible("Do that")
   tab.click("Wipe back")
@@ -105,7 +105,7 @@ test "a move that's made while he thinks isn't held up, and he never speaks of t
     () => not said(tab).contains("turn 0"),
     () => {
       tab.click("Wait")
-      expect score(tab)[2] == "2" and said(tab) == "One moment…"
+      expect turn(tab) == 2 and said(tab) == "One moment…"
       wait(1s)
     },
   )
@@ -126,7 +126,7 @@ test "he has no Do that while he thinks" {
 
 test "his watch ends when he's dismissed, at another crossing or at a reload, even in mid-thought" {
   tab = open_in(15, ".")
-  for button in ["How am I doing?", "Show me, move by move"] { tab.click(button) }
+  click_all(tab, ["How am I doing?", "Show me, move by move"])
   expect said(tab) == "One moment…"
   match each("dismissed", "the chart", "a reload") {
     "dismissed" => tab.click("That will be all")
@@ -153,7 +153,7 @@ test "asking him changes nothing in the rally or in what's saved" {
 
   tab.click("That will be all")
   expect deck_shown(tab) == deck and tab.stored(:local, "rally/Bolster Bay") == saved
-  expect score(tab)[2] == "2" and exhaust(tab, "Redo") == 1
+  expect turn(tab) == 2 and exhaust(tab, "Redo") == 1
 }
 
 test "keys don't play the game from behind the help" {
@@ -161,9 +161,9 @@ test "keys don't play the game from behind the help" {
   tab.click("How to play")
   tab.press("up")
   tab.press("escape")
-  expect tab.count(css("dialog")) == 0 and score(tab)[2] == "0"
+  expect tab.count(css("dialog")) == 0 and turn(tab) == 0
   tab.press("up")
-  expect score(tab)[2] == "1"
+  expect turn(tab) == 1
 }
 
 test "the hint for Sleepwalker's Reach names the square that the star's serve is aimed at" {

@@ -1,5 +1,5 @@
 import test_tabs { BrowserTab, css, wait }
-import ../helpers { Silence, make, open_in, play, status }
+import ../helpers { Silence, attribute_of, make, open_in, play, status, tool_for }
 import ../rules/grid { Heading, Square }
 import ../rules/rally { Move, Rally }
 import ../rules/voyage { crossings }
@@ -23,8 +23,7 @@ fn place_under(point: Str) -> Place {
 }
 
 fn place_of(tab: BrowserTab, selector: Str) -> Place? {
-  if tab.count(css(selector)) == 0 { return none }
-  transform = try tab.attribute(css(selector), "transform")
+  transform = try attribute_of(tab, selector, "transform")
   place_under(transform.replace("translate(", "").replace(")", ""))
 }
 
@@ -183,12 +182,7 @@ fn moves_with_a_shot(rally: Rally) -> List<Move> {
 }
 
 fn point_at(tab: BrowserTab, move: Move) {
-  tab.click(match move {
-    :swing(_) => "Swing"
-    :wedge(_) => "Wedge"
-    else => "Step"
-  })
-
+  tab.click(tool_for(move))
   tab.hover(words.for_move(move))
 }
 

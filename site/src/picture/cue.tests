@@ -1,5 +1,8 @@
 import test_tabs { BrowserTab, css, wait }
-import ../helpers { Silence, ask, is_at, make, open_in, open_in_window, play, said, sail_to, score }
+import ../helpers {
+  Silence, ask, attribute_of, choose_tool_for, click_all, is_at, lit, make, open_in, open_in_window,
+  play, said, sail_to, turn,
+}
 import ../rules/plan { read_moves }
 import ../speaker { Speaker }
 
@@ -11,13 +14,8 @@ fn watch_in(crossing: Int, moves: Str) -> BrowserTab {
   tab
 }
 
-fn label_of(tab: BrowserTab, selector: Str, name: Str) -> Text? {
-  if tab.count(css(selector)) == 0 { none } else { tab.attribute(css(selector), name) }
-}
-
-fn marked(tab: BrowserTab) -> Text? { label_of(tab, ".cue", "data-cue") }
-fn outlined(tab: BrowserTab) -> Text? { label_of(tab, ".suggested", "aria-label") }
-fn aimed(tab: BrowserTab) -> Text? { label_of(tab, ".pad .bright", "aria-label") }
+fn marked(tab: BrowserTab) -> Text? { attribute_of(tab, ".cue", "data-cue") }
+fn outlined(tab: BrowserTab) -> Text? { attribute_of(tab, ".suggested", "aria-label") }
 
 test "he marks nothing until he's asked where, and then only while a swing is left" {
   (tab, answer) = (watch_in(2, "n ."), "It can be done in 14 more turns. That would earn a star.")
@@ -92,10 +90,9 @@ test "move by move, he marks each move, and outlines its button only with the ri
 test "each mark lies the way that its move goes, and a click goes through it to the deck" {
   set_time_limit(120s)
   tab = open_in_window(1280, 800, 3)
-  for button in ["How am I doing?", "Show me, move by move"] { tab.click(button) }
-  for turn, move in read_moves(". . n w w +n e e !w") {
-    if move is :swing(_) { tab.click("Swing") }
-    if move is :wedge(_) { tab.click("Wedge") }
+  click_all(tab, ["How am I doing?", "Show me, move by move"])
+  for done, move in read_moves(". . n w w +n e e !w") {
+    choose_tool_for(tab, move)
     target = css("[data-move='{words.for_move(move)}'] rect:first-of-type")
     square = tab.bounding_box(target)
     mark = tab.bounding_box(css(".cue .drawn path:last-child"))
@@ -105,7 +102,7 @@ test "each mark lies the way that its move goes, and a click goes through it to 
     tab.pointer_down()
     tab.pointer_up()
     wait(1s)
-    expect score(tab)[2] == "{turn + 1}" and said(tab).ends_with("suggest it.")
+    expect turn(tab) == done + 1 and said(tab).ends_with("suggest it.")
   }
 
   expect said(tab).starts_with("It can be done in 9 more turns. That would earn a star.")
@@ -115,22 +112,22 @@ test "on a phone his mark and his outline are in view, and a tap still aims befo
   set_time_limit(120s)
   (width, height) = each((375, 667), (844, 390))
   tab = open_in_window(width, height, 2, "n . . n w w", has_touch: true)
-  for (button, aim, turn) in [
-    ("Swing", "Swing right", "6"),
-    ("Swing up", "Swing up", "6"),
-    ("How am I doing?", "Swing up", "6"),
-    ("Show me, move by move", "Swing up", "6"),
-    ("Swing right", "Swing right", "6"),
-    ("Swing right", "", "7"),
+  for (button, aim, reached) in [
+    ("Swing", "Swing right", 6),
+    ("Swing up", "Swing up", 6),
+    ("How am I doing?", "Swing up", 6),
+    ("Show me, move by move", "Swing up", 6),
+    ("Swing right", "Swing right", 6),
+    ("Swing right", "", 7),
   ] {
     is_shown = marked(tab) is not none
     tab.tap(button)
     wait(1s)
-    expect (aimed(tab) else "") == aim and score(tab)[2] == turn
+    expect (lit(tab) else "") == aim and turn(tab) == reached
     tilts = tab.bounding_box(css(".tilts"))
     expect tilts.y >= 0.0 and tilts.y + tilts.height <= F64(height)
     if is_shown or button == "Show me, move by move" {
-      expect marked(tab) == (if turn == "6" { "Swing right" } else { "Wait" })
+      expect marked(tab) == (if reached == 6 { "Swing right" } else { "Wait" })
       expect outlined(tab) == marked(tab)
       for box in tab.bounding_boxes(css(".cue, .suggested")) {
         expect box.y >= 0.0 and box.y + box.height <= F64(height) and not box.overlaps(tilts)

@@ -1,5 +1,5 @@
 import test_tabs { css, open_tab }
-import ../helpers { Silence, is_at, play, sail_to, score }
+import ../helpers { Silence, is_at, play, sail_to, turn }
 import ../speaker { Speaker }
 
 with test_tabs, Speaker = Silence {}
@@ -35,7 +35,7 @@ test "aiming marks the deck and the tilts, without taking a turn" {
   tab = open_tab("/")
   tab.click("Swing")
   tab.hover("Swing down and right")
-  expect is_at(tab, ".cross", 4, 5) and is_at(tab, ".ring", 6, 7) and score(tab)[2] == "0"
+  expect is_at(tab, ".cross", 4, 5) and is_at(tab, ".ring", 6, 7) and turn(tab) == 0
   expect tab.texts(css(".need")).join(",") == ",,bounce,,his bat,,,bounce,,yours"
   tab.click("Step")
   expect tab.count(css(".cross")) == 0 and tab.count(css(".need b")) == 0
@@ -51,7 +51,7 @@ test "the deck itself can be clicked to step, to wait and to swing" {
   tab.click(css("[data-move='Swing right']"))
   play(tab, "")
   expect is_at(tab, ".piece.of-player", 1, 1) and is_at(tab, ".cross", 4, 1)
-  expect score(tab)[2] == "3"
+  expect turn(tab) == 3
 }
 
 test "each move is clicked on the squares that it's about" {

@@ -1,6 +1,6 @@
 import ./grid { Heading }
 import ./plan { read_moves }
-import ./voyage { crossings }
+import ./voyage { crossings, nine_waits }
 
 fn rally_in(crossing: Int, moves: Str) -> Rally {
   crossings[crossing - 1].start().after_all(read_moves(moves)) else panic("a move was refused")
@@ -10,8 +10,6 @@ fn way_from(rally: Rally) -> List<Move>? {
   var search = Search(rally)
   search.shortest_way(rally)
 }
-
-const nine_waits = ". . . . . . . . ."
 
 test "he finds the ways that the ticket gives" {
   (crossing, moves, way) = each(

@@ -3,6 +3,10 @@ import ./rally { Move, Rally }
 
 const turns_per_return = 10
 
+// With the swing before them, these see a shot and its return home.
+pub const nine_waits = ". . . . . . . . ."
+pub const first_rally = "!e {nine_waits}"
+
 fn all_moves() -> List<Move> {
   var moves: List<Move> = [:wait]
   for way in Heading.all { moves.extend([:step(way), :wedge(way), :swing(way)]) }
