@@ -1,7 +1,9 @@
-// Which way the bat is aimed, when nobody has aimed it on this turn.
+// Which way the bat is aimed. How a tap aims it before it hits is in touch.tests.
 import random
 import test_tabs { BrowserTab, css, open_tab }
-import ./helpers { Silence, exhaust, is_at, lit, open_in, press_all, sail_to, turn }
+import ./helpers {
+  Silence, exhaust, is_at, lit, open_in, play, press_all, sail_to, score, status, turn,
+}
 import ./rules/grid { Heading }
 import ./rules/plan { read_moves }
 import ./rules/rally { Move }
@@ -115,4 +117,50 @@ test "a resting mouse doesn't aim the bat, but once it stirs, its aim outlasts i
   tab.point_at(css(".slate"), 4.0, 200.0)
   press_all(tab, "space")
   expect turn(tab) == 1 and is_at(tab, ".shadow", 1, 1)
+}
+
+test "a ball that comes back in a longer rally raises the bat, and Space sends it the same way" {
+  tab = open_tab("/")
+  sail_to(tab, 15)
+  play(tab, "w w n n !w s +w n . . . . . .")
+  expect status(tab) == "It's back on your bat. Swing again."
+  tab.click("Wait")
+  expect status(tab).ends_with("Swing!") and score(tab) == ["1 of 2", "0", "14"]
+  tab.press("space")
+  play(tab, "")
+  expect is_at(tab, ".cross", 2, 0)
+}
+
+test "a ball that was left on the bat is still aimed the way that it was last hit" {
+  (tab, is_reloaded) = (open_tab("/"), each(true, false))
+  sail_to(tab, 15)
+  play(tab, "w w n n !w s +w n . . . . . .")
+  if is_reloaded {
+    tab.reload()
+  } else {
+    for number in [1, 15] { sail_to(tab, number) }
+  }
+
+  tab.press("space")
+  play(tab, "")
+  expect is_at(tab, ".cross", 2, 0)
+}
+
+test "the arrows bring the aim round a notch at a time, and Escape lowers the bat" {
+  tab = open_tab("/")
+  press_all(tab, "s down")
+  expect is_at(tab, ".cross", 4, 5)
+  press_all(tab, "down down")
+  expect is_at(tab, ".cross", 1, 5)
+  press_all(tab, "up left")
+  expect is_at(tab, ".cross", -2, -1) and turn(tab) == 0
+  press_all(tab, "escape space")
+  expect tab.count(css(".cross")) == 0 and turn(tab) == 1
+}
+
+test "in The Elevenses, the click that catches the ball aims it the way that another would hit" {
+  tab = open_in(8, "n n n e !e . . e s +e . . n w")
+  expect turn(tab) == 14 and lit(tab) == "Swing left" and is_at(tab, ".cross", -2, 1)
+  tab.hover("Undo")
+  expect lit(tab) == "Swing left"
 }

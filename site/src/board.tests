@@ -1,7 +1,7 @@
 // No claim says what's drawn, so these read the board back on every crossing.
-import test_tabs { BrowserTab, css, wait }
+import test_tabs { BrowserTab, css, open_tab, wait }
 import ./helpers { Silence, has_one_at, make, open_in }
-import ./rules/rally { Move, Rally }
+import ./rules/rally { Rally }
 import ./rules/voyage { crossings }
 import ./speaker { Speaker }
 
@@ -54,20 +54,19 @@ test "the tilts and the deck are shown truly on each turn of a rally, and as eac
   }
 }
 
-test "pointing at any of the ten tilts puts the ghosts where waiting would leave things" {
-  set_time_limit(120s)
-  index = each(0..crossings.size)
-  (tab, start) = (open_in(index + 1, frame_rate: 2), crossings[index].start())
-  for waits in 1..=10 {
-    tab.hover(css(".tilts li:nth-child({waits})"))
-    later = start.after_all(List.filled(waits, Move.wait)) else panic("a wait was refused")
-    var moved = 0
-    for i, piece in later.deck.pieces {
-      if piece == start.deck.pieces[i] { continue }
-      expect has_one_at(tab, ".foreseen.of-{piece.kind.name}", piece.at)
-      moved += 1
-    }
+test "the first crossing is drawn as its plan has it" {
+  tab = open_tab("/")
+  expect tab.attribute(css(".piece.of-player"), "transform") == "translate(150 250)"
+  expect tab.attribute(css(".piece.of-sleeper"), "transform") == "translate(650 250)"
+  expect tab.attribute(css(".piece.of-table"), "transform") == "translate(350 450)"
+  expect tab.attribute(css(".funnel"), "transform") == "translate(450 150)"
+  expect tab.attribute(css(".bollard"), "transform") == "translate(650 350)"
+}
 
-    expect tab.count(css(".foreseen")) == moved
-  }
+test "the picture is described in words" {
+  tab = open_tab("/")
+  expect tab.attribute(css(".scene [role=img]"), "aria-label")
+    == "You are at row 3 column 2. "
+      + "Mr. Fenn is at row 3 column 7. The table is at row 5 column 4 and row 5 column 5. "
+      + "At row 2 column 5: funnel. At row 4 column 7: bollard."
 }

@@ -1,4 +1,5 @@
 // What the page tests share: opening a tab, playing in it, and reading it back.
+import json { Json }
 import test_tabs { BoundingBox, BrowserTab, css, open_blank_tab, wait }
 import ./rules/grid { Square }
 import ./rules/plan { read_moves }
@@ -154,3 +155,15 @@ pub fn exhaust(tab: BrowserTab, button: Str) -> Int {
   wait(3s)
   presses
 }
+
+// What the chart shows under the first crossing.
+pub fn first_score(tab: BrowserTab) -> Text {
+  tab.click("Chart")
+  shown = tab.texts(css(".best"))[0]
+  tab.click("Close")
+  shown
+}
+
+// What the tests read and write of a saved rally.
+pub data Save { moves: List<Move>, turn: Int }
+pub Save is Json

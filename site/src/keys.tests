@@ -1,7 +1,6 @@
+// The keyboard, and which button has the focus.
 import test_tabs { css, open_tab }
-import ./helpers {
-  Silence, exhaust, is_at, looked_at, open_in, play, press_all, score, status, turn,
-}
+import ./helpers { Silence, is_at, open_in, play, press_all, score, status, turn }
 import ./rules/voyage { crossings }
 import ./speaker { Speaker }
 
@@ -15,26 +14,6 @@ test "a rally can be played, undone and redone from the keyboard" {
   expect score(tab) == ["0 of 1", "0", "8"]
   press_all(tab, "r up left down down right right")
   expect is_at(tab, ".piece.of-player", 2, 3) and turn(tab) == 6
-}
-
-test "the arrows bring the aim round a notch at a time, and Escape lowers the bat" {
-  tab = open_tab("/")
-  press_all(tab, "s down")
-  expect is_at(tab, ".cross", 4, 5)
-  press_all(tab, "down down")
-  expect is_at(tab, ".cross", 1, 5)
-  press_all(tab, "up left")
-  expect is_at(tab, ".cross", -2, -1) and turn(tab) == 0
-  press_all(tab, "escape space")
-  expect tab.count(css(".cross")) == 0 and turn(tab) == 1
-}
-
-test "L looks further ahead, until the next move" {
-  tab = open_tab("/")
-  press_all(tab, "l")
-  expect is_at(tab, ".foreseen.of-table", 3, 2) and looked_at(tab) == "2"
-  press_all(tab, "space")
-  expect looked_at(tab) == "next"
 }
 
 test "Space waits, even while a button that was clicked still has the focus" {
@@ -123,13 +102,12 @@ test "after Tab, Space waits again once the player has gone back to the game" {
   expect turn(tab) == 4
 }
 
-test "L goes round the ten tilts, until a tool is chosen" {
+test "keys don't play the game from behind the help" {
   tab = open_tab("/")
-  for (keys, tilt) in [("l ".repeat(9), "10"), ("l", "next"), ("l l", "3"), ("s", "next")] {
-    press_all(tab, keys)
-    expect looked_at(tab) == tilt
-  }
-
-  press_all(tab, "space space ctrl+z ctrl+z ctrl+shift+z")
-  expect turn(tab) == 1 and exhaust(tab, "Redo") == 1
+  tab.click("How to play")
+  tab.press("up")
+  tab.press("escape")
+  expect tab.count(css("dialog")) == 0 and turn(tab) == 0
+  tab.press("up")
+  expect turn(tab) == 1
 }

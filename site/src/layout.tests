@@ -1,4 +1,5 @@
-import test_tabs { BoundingBox, BrowserTab, css }
+// What fits, and what stays in view, in each size of window.
+import test_tabs { BoundingBox, BrowserTab, css, open_tab }
 import ./helpers { Screen, Silence, open_in, open_in_window, play, sail_to, status }
 import ./rules/voyage { crossings }
 import ./speaker { Speaker }
@@ -172,4 +173,10 @@ test "all that Mr. Fenn says on the voyage fits the smallest picture" {
     expect scene.x <= said.x and said.x + said.width <= scene.x + scene.width
     expect not tab.overflows_horizontally(css(".mumble"))
   }
+}
+
+test "the slate fits a phone and a tablet" {
+  tab = open_tab("/")
+  tab.resize(each(340, 900), 800)
+  expect not tab.overflows_horizontally(css("html"))
 }

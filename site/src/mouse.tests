@@ -1,9 +1,9 @@
 // What the picture shows under a mouse that keeps still.
-import json { Json }
+import json
 import random
 import test_tabs { BrowserTab, css, wait }
 import ./helpers {
-  Silence, attribute_of, choose_tool_for, is_at, lit, looked_at, open_in, open_in_window, press_all,
+  Save, Silence, attribute_of, choose_tool_for, is_at, lit, open_in, open_in_window, press_all,
   turn,
 }
 import ./picture/chalk { center }
@@ -46,13 +46,6 @@ test "in Bolster Bay, the ghosts show that another click on the deck would pick 
   expect turn(tab) == 5 and is_at(tab, ".foreseen.of-table", 2, 0)
 }
 
-test "in The Elevenses, the click that catches the ball aims it the way that another would hit" {
-  tab = open_in(8, "n n n e !e . . e s +e . . n w")
-  expect turn(tab) == 14 and lit(tab) == "Swing left" and is_at(tab, ".cross", -2, 1)
-  tab.hover("Undo")
-  expect lit(tab) == "Swing left"
-}
-
 test "with the bat raised, there's no arc while a click would only wait" {
   tab = open_in(1)
   tab.click("Swing")
@@ -60,17 +53,6 @@ test "with the bat raised, there's no arc while a click would only wait" {
   expect tab.count(css(".dots, .cross, .ring, .need b")) == 0 and lit(tab) == "Swing right"
   tab.hover("Undo")
   expect is_at(tab, ".cross", 4, 2)
-}
-
-test "while the keys play, the tilts slide under a resting mouse and it looks at none of them" {
-  tab = open_in(1)
-  tab.set_reduced_motion(true)
-  tab.point_at(css(".tilts li:nth-child(4)"), 20.0, 20.0)
-  expect looked_at(tab) == "4"
-  press_all(tab, "space")
-  expect looked_at(tab) == "next"
-  tab.point_at(css(".tilts li:nth-child(4)"), 21.0, 20.0)
-  expect looked_at(tab) == "4"
 }
 
 test "a lifted finger points at nothing, and nor does a mouse that's been left for it" {
@@ -82,16 +64,6 @@ test "a lifted finger points at nothing, and nor does a mouse that's been left f
   wait(3s)
   expect turn(tab) == 1 and is_at(tab, ".foreseen.of-table", 3, 2)
 }
-
-test "L looks further ahead from the move that the mouse is on" {
-  tab = open_in(1, "e")
-  tab.hover("Step right")
-  press_all(tab, "shift l")
-  expect is_at(tab, ".foreseen.of-table", 3, 3) and looked_at(tab) == "2"
-}
-
-data Save { moves: List<Move>, turn: Int }
-Save is Json
 
 fn moves_made(tab: BrowserTab, crossing: Str) -> List<Move> {
   text = tab.stored(:local, "rally/{crossing}") else return []

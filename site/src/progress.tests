@@ -1,5 +1,6 @@
+// The scores, the stars that help leaves hollow, and the crossing that the page comes back to.
 import test_tabs { BrowserTab, css, open_blank_tab, open_tab }
-import ./helpers { Silence, click_all, exhaust, is_at, make, play, sail_to, score, status, turn }
+import ./helpers { Silence, click_all, exhaust, first_score, make, play, sail_to, status, turn }
 import ./rules/plan { read_moves }
 import ./rules/voyage { first_rally, nine_waits }
 import ./speaker { Speaker }
@@ -7,21 +8,6 @@ import ./speaker { Speaker }
 with test_tabs, Speaker = Silence {}
 
 const one_roll = ". . . . . . "
-
-test "the whole voyage can be sailed" {
-  set_time_limit(120s)
-  tab = open_tab("/")
-  tab.set_frame_rate(4)
-  for index, stop in crossings {
-    if index > 0 { tab.click("Sail on") }
-    expect tab.is_visible("Crossing {index + 1} of 15")
-    play(tab, stop.solution)
-    expect status(tab).ends_with("It can't be done in fewer.")
-  }
-
-  tab.click("Look back at the chart")
-  expect tab.texts(css(".legend"))[0].starts_with("15 of 15 rallies complete.")
-}
 
 test "the chart keeps the best of several rallies, and stars only the shortest" {
   tab = open_tab("/")
@@ -38,13 +24,6 @@ test "the chart keeps the best of several rallies, and stars only the shortest" 
     tab.click("Close")
     tab.click("Start over")
   }
-}
-
-fn first_score(tab: BrowserTab) -> Text {
-  tab.click("Chart")
-  shown = tab.texts(css(".best"))[0]
-  tab.click("Close")
-  shown
 }
 
 test "a helped move outlasts undo, redo and a reload, and ★ replaces ☆ but never the reverse" {
@@ -143,15 +122,6 @@ test "a slower rally leaves ☆ alone, and a slow helped one has its turns but n
   expect first_score(tab) == "☆ 10 turns"
 }
 
-test "a helped rally in one tab doesn't cost the ★ that another has just earned" {
-  (first, second) = (open_tab("/"), open_tab("/"))
-  first.click("Show me, move by move")
-  play(second, first_rally)
-  click_all(first, ["Undo", "Do that"])
-  expect status(first).starts_with("Rally complete in 10 turns.")
-  expect first_score(first) == "★ 10 turns" and first_score(second) == "★ 10 turns"
-}
-
 test "a score and a rally from before help was counted open as unhelped" {
   (tab, is_a_score) = (open_blank_tab(), each(true, false))
   if is_a_score {
@@ -181,55 +151,4 @@ test "a reload comes back to the same crossing, and saved nonsense to the first"
   tab.store(:local, "voyage", each("[[[", `{"crossing": "Atlantis"}`))
   tab.reload()
   expect tab.is_visible("Crossing 1 of 15")
-}
-
-test "two tabs both keep their rallies" {
-  (first, second) = (open_tab("/"), open_tab("/"))
-  sail_to(second, 2)
-  play(first, first_rally)
-  play(second, crossings[1].solution)
-  first.click("Chart")
-  expect first.texts(css(".best"))[..3] == ["★ 10 turns", "★ 16 turns", ""]
-}
-
-test "choosing the crossing that's under way keeps its turns, and another starts clean" {
-  tab = open_tab("/")
-  play(tab, "!e .")
-  sail_to(tab, 1)
-  expect turn(tab) == 2
-  tab.click("Wait")
-  sail_to(tab, 15)
-  expect score(tab) == ["0 of 2", "1", "0"] and tab.is_disabled("Undo")
-  expect tab.count(css(".smear")) == 0 and is_at(tab, ".piece.of-piano", 1, 4)
-}
-
-test "a wedge leaves the pocket when it's set, and comes back when it's stepped on" {
-  tab = open_tab("/")
-  sail_to(tab, 3)
-  tab.press("w")
-  tab.press("right")
-  play(tab, "")
-  expect is_at(tab, ".piece.of-wedge", 6, 3) and score(tab)[1] == "0"
-  play(tab, "e")
-  expect tab.count(css(".piece.of-wedge")) == 0 and score(tab)[1] == "1"
-}
-
-test "a ball that comes back in a longer rally raises the bat, and Space sends it the same way" {
-  tab = open_tab("/")
-  sail_to(tab, 15)
-  play(tab, "w w n n !w s +w n . . . . . .")
-  expect status(tab) == "It's back on your bat. Swing again."
-  tab.click("Wait")
-  expect status(tab).ends_with("Swing!") and score(tab) == ["1 of 2", "0", "14"]
-  tab.press("space")
-  play(tab, "")
-  expect is_at(tab, ".cross", 2, 0)
-}
-
-test "muting is remembered" {
-  tab = open_tab("/")
-  tab.click("Mute")
-  tab.reload()
-  tab.click("Unmute")
-  expect tab.is_visible("Mute")
 }

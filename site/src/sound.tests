@@ -18,3 +18,11 @@ test "the browser's own speaker plays without a fault" with test_tabs {
   play(tab, "!e . .")
   expect turn(tab) == 3
 }
+
+test "muting is remembered" with test_tabs, Speaker = Silence {} {
+  tab = open_tab("/")
+  tab.click("Mute")
+  tab.reload()
+  tab.click("Unmute")
+  expect tab.is_visible("Mute")
+}

@@ -1,6 +1,7 @@
+// Playing by a finger, which aims a swing with one tap and hits with the next.
 import test_tabs { BrowserTab, css, open_tab, wait }
 import ./helpers {
-  Silence, is_at, lit, looked_at, open_in, open_in_window, play, score, status, tap_all, turn,
+  Silence, is_at, lit, open_in, open_in_window, play, score, status, tap_all, turn,
 }
 import ./rules/grid { Heading }
 import ./speaker { Speaker }
@@ -96,14 +97,6 @@ test "the line and the help say how a finger aims, and the buttons stay put betw
   expect tab.bounding_box(css(".pad")) == buttons
   tap_all(tab, ["How to play"])
   expect tab.has_text(css("dialog"), "Tap the direction that's already aimed to hit.")
-}
-
-test "a tilt that a finger has tapped stays looked at, until the next move" {
-  tab = open_tab("/")
-  tap_all(tab, ["Step right", css(".tilts li:nth-child(4)")])
-  expect looked_at(tab) == "4"
-  tap_all(tab, ["Wait"])
-  expect looked_at(tab) == "next"
 }
 
 test "after a tap the mouse can aim, while the line still speaks to the finger" {

@@ -1,4 +1,5 @@
-import test_tabs { BrowserTab, css, open_tab, wait }
+// What the steward says. His marks are in picture/cue.tests.
+import test_tabs { BrowserTab, css, wait }
 import ../helpers {
   Silence, ask, click_all, deck_shown, exhaust, is_at, open_in, play, said, sail_to, status, turn,
 }
@@ -154,16 +155,6 @@ test "asking him changes nothing in the rally or in what's saved" {
   tab.click("That will be all")
   expect deck_shown(tab) == deck and tab.stored(:local, "rally/Bolster Bay") == saved
   expect turn(tab) == 2 and exhaust(tab, "Redo") == 1
-}
-
-test "keys don't play the game from behind the help" {
-  tab = open_tab("/")
-  tab.click("How to play")
-  tab.press("up")
-  tab.press("escape")
-  expect tab.count(css("dialog")) == 0 and turn(tab) == 0
-  tab.press("up")
-  expect turn(tab) == 1
 }
 
 test "the hint for Sleepwalker's Reach names the square that the star's serve is aimed at" {

@@ -1,3 +1,4 @@
+// The arc, the cross and the ring, and what's said of where the ball is heading.
 import test_tabs { BrowserTab, css, wait }
 import ../helpers { Silence, attribute_of, make, open_in, play, status, tool_for }
 import ../rules/grid { Heading, Square }

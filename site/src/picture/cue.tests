@@ -1,3 +1,4 @@
+// What the steward marks on the deck and the buttons.
 import test_tabs { BrowserTab, css, wait }
 import ../helpers {
   Silence, ask, attribute_of, choose_tool_for, click_all, is_at, lit, make, open_in, open_in_window,

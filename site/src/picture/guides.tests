@@ -1,3 +1,4 @@
+// The ghosts, and the squares that take a click.
 import test_tabs { css, open_tab }
 import ../helpers { Silence, is_at, play, sail_to, turn }
 import ../speaker { Speaker }
@@ -18,17 +19,6 @@ test "ghosts allow for the step that's being pointed at" {
   expect is_at(tab, ".foreseen.of-table", 3, 3)
   tab.hover("Undo")
   expect is_at(tab, ".foreseen.of-table", 3, 2)
-}
-
-test "pointing at a later tilt shows the deck as it will be then" {
-  tab = open_tab("/")
-  play(tab, ". .")
-  tab.hover(css(".tilts li:nth-child(2)"))
-  expect tab.count(css(".foreseen")) == 0
-  tab.hover(css(".tilts li:nth-child(3)"))
-  expect is_at(tab, ".foreseen.of-table", 3, 4) and is_at(tab, ".foreseen.of-sleeper", 6, 2)
-  tab.hover("Undo")
-  expect tab.count(css(".foreseen")) == 0
 }
 
 test "aiming marks the deck and the tilts, without taking a turn" {

@@ -1,3 +1,4 @@
+// The pointer to a ball that has left the picture.
 import test_tabs { BoundingBox, BrowserTab, css }
 import ../helpers { Silence, open_in_window, play, sail_to, status }
 import ../rules/grid { Heading }

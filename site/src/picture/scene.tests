@@ -1,3 +1,4 @@
+// How the pieces, the smears, the ball and the ship move through a turn.
 import test_tabs { css, open_tab, wait }
 import ../helpers { Silence, is_at, play, sail_to }
 import ../speaker { Speaker }

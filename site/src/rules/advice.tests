@@ -62,7 +62,7 @@ test "his way can be followed to its end with no more thought" {
   expect log.now().stage() == :complete
 }
 
-// The ticket's rule, worked out afresh for each turn.
+// The steward's advice as README.md defines it, worked out afresh for each turn.
 fn plain_advice(log: Logbook, route: [Move]) -> Advice {
   for turn in reverse 0..=log.turn {
     is_on_route = turn <= route.size and log.moves[..turn] == route[..turn]

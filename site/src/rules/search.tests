@@ -11,7 +11,7 @@ fn way_from(rally: Rally) -> List<Move>? {
   search.shortest_way(rally)
 }
 
-test "he finds the ways that the ticket gives" {
+test "he finds the known ways in Nod Point, Forty Winks and Port Reveille" {
   (crossing, moves, way) = each(
     (2, "n .", ". n w w !e {nine_waits}"),
     (2, ". . .", "w w n n !e {nine_waits}"),
@@ -38,8 +38,9 @@ test turns_needed {
   6, ". ."                      => 19
 }
 
-// The ticket's rule, with no shortcuts. It plays every move in every position, a turn at a time.
-// Each layer is in the order of his preferences, so the first way to reach a position is his.
+// The steward's way as README.md defines it, with no shortcuts. It plays every move in every
+// position, a turn at a time. Each layer is in the order of his preferences, so the first way to
+// reach a position is his.
 pub fn plain_way_from(start: Rally) -> List<Move>? {
   if start.stage() == :complete { return [] }
   moves = [Move.wait]

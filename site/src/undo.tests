@@ -1,6 +1,7 @@
-// Making the move that Redo would bring back.
+// Undo, Redo and Start over, and which moves wipe the undone turns.
 import test_tabs { BrowserTab, css, open_tab, wait }
-import ./helpers { Silence, click_all, exhaust, open_in, play, sail_to, score, status, turn }
+import ./helpers { Silence, click_all, exhaust, is_at, open_in, play, sail_to, score, status, turn }
+import ./rallies { expect_bolster_bay_as_left, open_in_bolster_bay }
 import ./speaker { Speaker }
 
 with test_tabs, Speaker = Silence {}
@@ -9,6 +10,72 @@ fn open_with_undos(crossing: Int, moves: Str, undos: Int) -> BrowserTab {
   tab = open_in(crossing, moves)
   for _ in 0..undos { tab.click("Undo") }
   tab
+}
+
+test "a lost ball can be undone, and starting over can be redone" {
+  tab = open_tab("/")
+  expect tab.is_disabled("Undo") and tab.is_disabled("Redo")
+  play(tab, "s !e . .")
+  expect status(tab).starts_with("There was no table under the bounce.")
+  tab.click("Undo")
+  expect status(tab) == "The ball needs the table under the cross after the next tilt."
+  tab.click("Start over")
+  play(tab, "")
+  expect is_at(tab, ".piece.of-player", 1, 2) and is_at(tab, ".piece.of-table", 3, 4)
+  tab.click("Redo")
+  play(tab, "e")
+  expect is_at(tab, ".piece.of-player", 2, 3) and tab.is_disabled("Redo")
+}
+
+test "every way of undoing goes back through a long rally, a turn at a time" {
+  set_time_limit(120s)
+  key: Str? = each(none, "z", "backspace", "ctrl+z")
+  tab = open_tab("/")
+  tab.set_frame_rate(4)
+  play(tab, "w " + ". ".repeat(128) + "n")
+  for reached in reverse 0..130 {
+    if key is some(name) { tab.press(name) } else { tab.click("Undo") }
+    expect turn(tab) == reached
+  }
+
+  play(tab, "")
+  expect tab.is_disabled("Undo") and is_at(tab, ".piece.of-player", 1, 2)
+}
+
+test "a long rally can be started over, and all of it redone" {
+  set_time_limit(120s)
+  uses_keys = each(false, true)
+  tab = open_tab("/")
+  tab.set_frame_rate(4)
+  play(tab, "w " + ". ".repeat(128) + "n")
+  if uses_keys { tab.press("r") } else { tab.click("Start over") }
+  for reached in 0..130 {
+    expect turn(tab) == reached
+    if uses_keys { tab.press("y") } else { tab.click("Redo") }
+  }
+
+  play(tab, "")
+  expect tab.is_disabled("Redo") and is_at(tab, ".piece.of-player", 0, 1)
+}
+
+test "only a move wipes turns, and no other button or key does" {
+  set_time_limit(120s)
+  tab = open_in_bolster_bay()
+  for button in ["Mute", "Unmute", "How to play", "Close", "Chart", "Close", "Swing", "Wedge"] {
+    tab.click(button)
+    expect turn(tab) == 7
+  }
+
+  for button in ["Ask the steward for a hint", "Show me, move by move", "That will be all"] {
+    tab.click(button)
+  }
+
+  tab.click("How am I doing?")
+
+  for key in ["s", "up", "escape", "w", "l"] { tab.press(key) }
+  sail_to(tab, 3)
+  if each(false, true) { tab.reload() }
+  expect_bolster_bay_as_left(tab)
 }
 
 test "the Wait that was undone keeps the turns after it" {
@@ -117,7 +184,7 @@ test "a move that's made again is heard as it was, even while the picture is sti
     == [620.0, 82.0, 1180.0, 620.0, 82.0, 1180.0]
 }
 
-test "How to play says so" {
+test "How to play says that the same move keeps the turns after it" {
   tab = open_tab("/")
   tab.click("How to play")
   expect tab.has_text(
