@@ -29,6 +29,7 @@ fn keep_log() {
 pub fn catch_up() -> Bool {
   claim if result { @log != old @log } else { identical(@log, old @log) }
 
+  rallies.forget_if_replaced(@crossing.name)
   @log = rallies.successor_to(@crossing.name, @log) else return false
   true
 }

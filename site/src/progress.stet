@@ -1,4 +1,5 @@
-// What the browser remembers between visits.
+// Keeps the best scores, the crossing that you're on and the sound setting in the browser. The
+// rallies themselves are kept by rallies.stet.
 import json { Json }
 import storage
 import ./rules/crossing { Crossing }
@@ -6,27 +7,27 @@ import ./rules/voyage { crossings }
 
 // Crossings are saved by name, so that adding one doesn't shift the records of the others.
 // Helped rallies have scores of their own, so they can neither earn a full star nor replace one.
-data Saved {
+data SavedProgress {
   crossing: Text = "",
   best_turns: Map<Text, Int> = Map(),
   has_sound: Bool = true,
   best_helped_turns: Map<Text, Int> = Map(),
 }
 
-Saved is Json
+SavedProgress is Json
 
 pub table Star | sign: Str {
   full         | "★"
   hollow       | "☆"
 }
 
-fn Saved.star(self, name: Str, fewest: Int) -> Star? {
+fn SavedProgress.star(self, name: Str, fewest: Int) -> Star? {
   if @best_turns.get(name) is some(turns) and turns <= fewest { return :full }
   if @best_helped_turns.get(name) is some(turns) and turns <= fewest { return :hollow }
   none
 }
 
-fn Saved.record(edit self, name: Str, turns: Int, is_helped: Bool) {
+fn SavedProgress.record(edit self, name: Str, turns: Int, is_helped: Bool) {
   claim every fewest: Int {
     (before, after) = ((old self).star(name, fewest), @star(name, fewest))
     if turns > fewest or before == :full {
@@ -49,7 +50,7 @@ fn Saved.record(edit self, name: Str, turns: Int, is_helped: Bool) {
   scores[name] = min(turns, scores.get(name) else turns)
 }
 
-live saved = storage.slot("voyage", Saved {})
+live saved = storage.slot("voyage", SavedProgress {})
 pub live has_sound = @saved.value.has_sound
 
 pub fn toggle_sound() { @saved.change(it => it.has_sound = not it.has_sound) }

@@ -5,12 +5,18 @@ import ./rules/rally { Move, Rally }
 
 // The positions aren't saved. They're played again, so only what the rules allow can come back.
 // Older builds know only `first_helped`, so it's still written for a tab that has one open.
-data Kept { moves: List<Move>, turn: Int, first_helped: Int? = none, helped: List<Int>? = none }
-Kept is Json { is_saved = true }
+data SavedRally {
+  moves: List<Move>,
+  turn: Int,
+  first_helped: Int? = none,
+  helped: List<Int>? = none,
+}
+
+SavedRally is Json { is_saved = true }
 
 // An older save doesn't say which moves after the first were helped, so any might have been.
 // It's none if the save is spoiled.
-fn Kept.helped_moves(self) -> List<Int>? {
+fn SavedRally.helped_moves(self) -> List<Int>? {
   if @helped is some(helped) { return helped }
   first = @first_helped else return some([])
   if not (0 <= first < @moves.size) { return none }
@@ -18,7 +24,7 @@ fn Kept.helped_moves(self) -> List<Int>? {
 }
 
 fn to_text(log: Logbook) -> Text {
-  json.encode(Kept {
+  json.encode(SavedRally {
     moves: log.moves,
     turn: log.turn,
     first_helped: log.helped.min(),
@@ -28,8 +34,8 @@ fn to_text(log: Logbook) -> Text {
 
 // It's none if the save is spoiled.
 fn try_from_text(start: Rally, text: Str) -> Logbook? {
-  kept = try json.try_decode<Kept>(text)
-  Logbook.replayed(start, kept.moves, kept.turn, helped: try kept.helped_moves())
+  saved = try json.try_decode<SavedRally>(text)
+  Logbook.replayed(start, saved.moves, saved.turn, helped: try saved.helped_moves())
 }
 
 fn from_text(start: Rally, text: Str) -> Logbook {
@@ -43,9 +49,9 @@ pub proof fn a_rally_comes_back_as_it_was_left(log: Logbook) {
 }
 
 // A rally that the browser wouldn't save, and what it had saved for that crossing at the time.
-data Unsaved { text: Text, in_place_of: Text? }
+data UnsavedRally { text: Text, in_place_of: Text? }
 
-var unsaved = Map<Text, Unsaved>()
+var unsaved = Map<Text, UnsavedRally>()
 pub live are_all_saved = @unsaved.is_empty()
 
 pub const key_prefix = "rally/"
@@ -58,33 +64,41 @@ pub fn keep(crossing: Str, log: Logbook) {
   if Storage.set(:local, key, text) {
     _ = @unsaved.swap_remove(key)
   } else {
-    @unsaved[key] = Unsaved { text, in_place_of: Storage.get(:local, key) }
+    @unsaved[key] = UnsavedRally { text, in_place_of: Storage.get(:local, key) }
   }
 }
 
+type Version = unsaved(Text) | stored(Text) | missing
+
+// A rally that wouldn't save is the later until what's stored changes, as when another tab saves.
+fn latest_version(key: Str) -> Version {
+  stored = Storage.get(:local, key)
+  if @unsaved.get(key) is some(held) and held.in_place_of == stored { return :unsaved(held.text) }
+  :stored(stored else return :missing)
+}
+
 pub fn reopen(crossing: Str, start: Rally) -> Logbook {
-  key = key_for(crossing)
-  saved = Storage.get(:local, key)
-
-  // If another tab has saved since, that's the later change.
-  if @unsaved.get(key) is some(held) and held.in_place_of == saved {
-    return from_text(start, held.text)
+  match latest_version(key_for(crossing)) {
+    :unsaved(text) | :stored(text) => from_text(start, text)
+    :missing => Logbook(start)
   }
-
-  from_text(start, saved else return Logbook(start))
 }
 
 // What another tab or visit has saved in place of this rally. An erased or spoiled save isn't one.
 pub fn successor_to(crossing: Str, log: Logbook) -> Logbook? {
-  claim if result is some(kept) { kept != log and kept.pages[0] == log.pages[0] }
+  claim if result is some(later) { later != log and later.pages[0] == log.pages[0] }
 
-  key = key_for(crossing)
-  saved = try Storage.get(:local, key)
-  if @unsaved.get(key) is some(held) and held.in_place_of == saved { return none }
-  _ = @unsaved.swap_remove(key)
-  if saved == to_text(log) { return none }
+  :stored(text) = latest_version(key_for(crossing)) else return none
+  if text == to_text(log) { return none }
 
   // An older build writes the same rally in other words.
-  kept = try try_from_text(log.pages[0], saved)
-  if kept == log { none } else { kept }
+  later = try try_from_text(log.pages[0], text)
+  if later == log { none } else { later }
+}
+
+// An unsaved rally that's been replaced has to go, or it would come back if the other tab were to
+// save the old text again.
+pub fn forget_if_replaced(crossing: Str) {
+  key = key_for(crossing)
+  if @unsaved.has(key) and latest_version(key) is :stored(_) { _ = @unsaved.swap_remove(key) }
 }

@@ -111,8 +111,8 @@ test "a save names each helped move, and the first of them for an older build" {
 test "a rally of three thousand turns comes back, and can be wiped back to its start" {
   set_time_limit(120s)
   tab = open_blank_tab()
-  kept = Kept { moves: [:step(:w)] + List.filled(2999, Move.wait), turn: 2998 }
-  tab.store(:local, "rally/Little Yawning", json.encode(kept))
+  saved = SavedRally { moves: [:step(:w)] + List.filled(2999, Move.wait), turn: 2998 }
+  tab.store(:local, "rally/Little Yawning", json.encode(saved))
   tab.visit("/")
   tab.set_frame_rate(4)
   tab.click("Redo")
