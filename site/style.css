@@ -5,6 +5,8 @@
 :root {
   color-scheme: dark;
   --slate: #20292d;
+  --dusty-slate: #232d31; /* How the slate looks under dust.svg, for a patch that has to blend in. */
+  --dusty-slate-veil: #232d31e0;
   --chalk: #eeeee4;
   --faint: #aab6b6;
   --yellow: #f5dc86;

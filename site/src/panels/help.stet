@@ -6,6 +6,7 @@ import ../picture/arc { Arc, Ball, Marks }
 import ../picture/chalk { center }
 import ../picture/figures { Figure, Player }
 import ../picture/lettering { Lettering }
+import ../picture/measures { half_square, span, square_size }
 import ../picture/shot { point_on }
 import ../rules/ball { turns_to_bat }
 import ../rules/course { Course, course_of }
@@ -17,7 +18,8 @@ const calm = Rally { roll: [:level], returns_needed: 1, deck: calm_deck }
 const serve: Course = course_of(calm, :swing(:e)) else panic("a swing has no course")
 
 // The ring is wider than its square, so there's a margin at each side.
-const view_box = "-12 -45 624 190"
+const margin = 12.0
+const view_box = "{-margin} -45 {span(turns_to_bat + 1) + 2.0 * margin} 190"
 
 pub view Help(on.close) {
   <Dialog class="broad" aria-label="How to play" on.close={on.close()}>
@@ -79,8 +81,12 @@ view Diagram() {
       }
       <Marks ahead={serve}/>
       for square in 1..=turns_to_bat {
-        <path class="fine" d="M{square * 100 + 6} 104 v6 h88 v-6" opacity="0.5"/>
-        <text x={square * 100 + 50} y="135">"{square}"</text>
+        <path
+          class="fine"
+          d="M{span(square) + 6.0} {square_size + 4.0} v6 h{square_size - 12.0} v-6"
+          opacity="0.5"
+        />
+        <text x={span(square) + half_square} y={square_size + 35.0}>"{square}"</text>
       }
     </svg>
     <svg viewBox={view_box}>

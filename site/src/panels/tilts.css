@@ -8,8 +8,8 @@
   width: 100%;
   max-width: 800px;
   margin-inline: auto;
-  background: #232d31;
-  box-shadow: 0 0 6px 3px #232d31;
+  background: var(--dusty-slate);
+  box-shadow: 0 0 6px 3px var(--dusty-slate);
 }
 
 h2 {

@@ -1,17 +1,12 @@
 // Points in the picture, and lines that wander as a hand's do.
 import ../rules/grid { Square }
-
-pub const square_size = 100.0
+import ./measures { half_square, span }
 
 pub data Point { x: F64 = 0.0, y: F64 = 0.0 }
 
-pub fn corner(square: Square) -> Point {
-  Point { x: F64(square.x) * square_size, y: F64(square.y) * square_size }
-}
+pub fn corner(square: Square) -> Point { Point { x: span(square.x), y: span(square.y) } }
 
-pub fn center(square: Square) -> Point {
-  corner(square).moved(square_size / 2.0, square_size / 2.0)
-}
+pub fn center(square: Square) -> Point { corner(square).moved(half_square, half_square) }
 
 pub fn Point.moved(self, dx: F64, dy: F64) -> Point { Point { x: @x + dx, y: @y + dy } }
 

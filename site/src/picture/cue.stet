@@ -4,6 +4,7 @@ import ../rules/grid { Heading }
 import ../rules/rally { Move }
 import ../words
 import ./chalk { Point, center }
+import ./measures { rotation, span }
 
 const brackets = "M-45 -22 V-45 H-22 M22 -45 H45 V-22 M45 22 V45 H22 M-22 45 H-45 V22"
 const wedge = "M-28 20 H24 V-20 Z"
@@ -34,6 +35,4 @@ view Strokes(move: Move) {
   }
 }
 
-fn rotation(way: Heading) -> Text { "rotate({Int(way) * 45})" }
-
-fn beside(way: Heading) -> Point { Point { x: F64(way.dx * 100), y: F64(way.dy * 100) } }
+fn beside(way: Heading) -> Point { Point { x: span(way.dx), y: span(way.dy) } }

@@ -1,5 +1,6 @@
 // The people and the furniture. Each is drawn around the middle of its first square.
 import ../rules/deck { Kind, Shape }
+import ./measures { square_size }
 
 // `facing` is 1 for the right and -1 for the left.
 pub view Figure(kind: Kind, shape: Shape, facing: Int = 1) {
@@ -92,7 +93,7 @@ view Piano() {
 }
 
 view CrosswisePiano() {
-  <g transform="translate(0 100) rotate(-90)"><Piano/></g>
+  <g transform="translate(0 {square_size}) rotate(-90)"><Piano/></g>
 }
 
 view Keyboard() {

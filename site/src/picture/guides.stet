@@ -7,18 +7,22 @@ import ../rules/grid { Heading }
 import ../rules/rally { Move, Rally }
 import ../spots { squares_for }
 import ../words
-import ./chalk { center, corner, square_size }
+import ./chalk { center, corner }
 import ./figures { Figure, Wedge }
+import ./measures { half_square, rotation, span, square_size }
+
+// How far a ghost's outline is inside its squares.
+const ghost_inset = 4.0
 
 pub view Ghosts(deck: Deck, foreseen: Deck, facing: Int) {
   for i, piece in foreseen.pieces key i {
     if piece == deck.pieces.get(i) { continue }
     <g class="foreseen of-{piece.kind.name}" transform={center(piece.at).translation()}>
       <rect
-        x="-46"
-        y="-46"
-        width={piece.shape.width * 100 - 8}
-        height={piece.shape.height * 100 - 8}
+        x={ghost_inset - half_square}
+        y={ghost_inset - half_square}
+        width={span(piece.shape.width) - 2.0 * ghost_inset}
+        height={span(piece.shape.height) - 2.0 * ghost_inset}
         rx="14"
       />
       <g class="likeness"><Figure kind={piece.kind} shape={piece.shape} facing={facing}/></g>
@@ -60,7 +64,7 @@ view Sign(move: Move, rally: Rally) {
     />
     :step(way) | :swing(way) => <path
       d="M-11 24 L0 12 L11 24"
-      transform="{center(player.toward(way)).translation()} rotate({Int(way) * 45})"
+      transform="{center(player.toward(way)).translation()} {rotation(way)}"
     />
     :wedge(way) => <g class="of-wedge" transform={center(player.toward(way)).translation()}>
       <Wedge/>

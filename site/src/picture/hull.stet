@@ -1,9 +1,13 @@
 // Works out the lines of a ship from the shape of its deck.
 import ../rules/deck { Deck }
 import ../rules/grid { Heading, Square }
-import ./chalk { center, corner, square_size, stroke }
+import ./chalk { center, corner, stroke }
+import ./measures { span, square_size }
 
 const sides = [Heading.n, Heading.e, Heading.s, Heading.w]
+
+// A seam stops short of the corners of its square.
+const seam_length = square_size - 16.0
 
 pub fn squares_aboard(deck: Deck) -> List<Square> {
   var squares = List<Square>()
@@ -37,7 +41,7 @@ pub fn seams(deck: Deck) -> Text {
   var path = ""
   for square in squares_aboard(deck) {
     for side in [Heading.e, Heading.s] {
-      if deck.ground_at(square.toward(side)) != :sea { path += edge(square, side, 84.0) }
+      if deck.ground_at(square.toward(side)) != :sea { path += edge(square, side, seam_length) }
     }
   }
 
@@ -58,20 +62,20 @@ fn runs(deck: Deck, x: Int) -> List<(Square, Int)> {
 // The middle line of the ship herself, who is broader than any boat alongside.
 pub fn keel_y(deck: Deck) -> F64 {
   (top, rows) = runs(deck, 0).max_by(run => run.1) else panic("the ship has no stern")
-  corner(top).y + F64(rows) * square_size / 2.0
+  corner(top).y + span(rows) / 2.0
 }
 
 // A boat that's alongside gets a bow and a stern of its own.
 pub fn bows_and_sterns(deck: Deck) -> Text {
   var path = ""
   for (top, rows) in runs(deck, deck.ground[0].size - 1) {
-    (half, reach) = (F64(rows) * 50.0, 70.0 + F64(rows) * 24.0)
+    (half, reach) = (span(rows) / 2.0, 70.0 + F64(rows) * 24.0)
     path += "M{corner(top.toward(:e)).pair()} q{reach * 0.62} {half * 0.14} {reach} {half} "
     path += "q{reach * -0.38} {half * 0.86} {-reach} {half} "
   }
 
   for (top, rows) in runs(deck, 0) {
-    (beam, reach) = (F64(rows) * 100.0, 30.0 + F64(rows) * 13.0)
+    (beam, reach) = (span(rows), 30.0 + F64(rows) * 13.0)
     path += "M{corner(top).pair()} c{-reach} 8 {-reach} {beam - 8.0} 0 {beam} "
   }
 

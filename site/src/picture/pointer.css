@@ -1,7 +1,7 @@
 /* Lengths here are from the middle of the scene. A ball that has left the deck only goes outward,
    so the edges that matter are those that it's heading for. */
 .pointer {
-  --unit: min(var(--drawing-width) / 1150, 100cqh / 750);
+  --unit: min(var(--drawing-width) / var(--units-across), 100cqh / var(--units-down));
   --shift: calc(var(--drawing-left) + var(--drawing-width) / 2 - 50cqw);
   --half-width: calc(50cqw + var(--overhang));
   --half-height: calc(50cqh + min(var(--dy), 0) * 6px); /* The tilts shade the top edge. */

@@ -1,11 +1,14 @@
-/* The picture is as large as it can be without pushing the words under it off the screen. */
+/* The picture is as large as it can be without pushing the words under it off the screen.
+   Its size in its own units comes from measures.stet. */
 .scene {
+  --zoom: 1;
+  --shape: var(--units-across) / calc(var(--units-down) * var(--zoom));
   --drawing-left: 0cqw;
-  --drawing-width: 100cqw;
+  --drawing-width: calc(100cqw * var(--zoom));
   --overhang: 10px;
   position: relative;
-  width: min(100%, max(560px, (100dvh - 255px) * 1150 / 750));
-  aspect-ratio: 1150 / 750;
+  width: min(100%, max(560px, (100dvh - 255px) * var(--shape)));
+  aspect-ratio: var(--shape);
   margin-inline: auto;
   container-type: size;
   overflow: clip;
@@ -43,8 +46,8 @@ svg:not(.sea) { z-index: 1 }
   max-width: 100%;
   padding-inline: 10px;
   border-radius: 50%;
-  background: #232d31e0;
-  box-shadow: 0 0 14px 12px #232d31e0;
+  background: var(--dusty-slate-veil);
+  box-shadow: 0 0 14px 12px var(--dusty-slate-veil);
   font-size: min(var(--full-size), 210cqw / var(--letters));
   font-style: italic;
   line-height: 1.1;
@@ -58,8 +61,12 @@ svg:not(.sea) { z-index: 1 }
 /* On a phone, the tips of the ship are cropped to leave more room for the deck.
    In a short window the picture shrinks, to leave room for the tilts and the buttons. */
 @media (max-width: 620px) {
-  .scene { width: min(100%, max(240px, (100dvh - 290px) * 1150 / 900)); aspect-ratio: 1150 / 900 }
-  .scene { --drawing-left: -5cqw; --drawing-width: 120cqw }
+  .scene {
+    --zoom: 1.2;
+    --drawing-left: -5cqw;
+    width: min(100%, max(240px, (100dvh - 290px) * var(--shape)));
+  }
+
   svg.chalk { stroke-width: 4.5 }
 }
 
@@ -70,10 +77,10 @@ svg:not(.sea) { z-index: 1 }
 
 /* In a small, wide window, it has the height that the tilts and the words leave. */
 @media (orientation: landscape) and (568px <= width <= 1000px) and (max-height: 680px) {
-  .scene { width: auto; max-width: 100%; height: 100%; aspect-ratio: 1150 / 750 }
-  .scene { --drawing-left: 0cqw; --drawing-width: 100cqw }
+  .scene { width: auto; max-width: 100%; height: 100% }
+  .scene { --zoom: 1; --drawing-left: 0cqw }
   svg.chalk { stroke-width: 4.5 }
-  .mumble { top: 0; box-shadow: 0 0 6px 4px #232d31e0; --full-size: 0.85rem }
+  .mumble { top: 0; box-shadow: 0 0 6px 4px var(--dusty-slate-veil); --full-size: 0.85rem }
 }
 
 @keyframes drift {

@@ -13,6 +13,7 @@ import ./cue { CueMark }
 import ./figures { Figure, Player, Wedge }
 import ./frame { frame_at }
 import ./guides { Ghosts, Target }
+import ./measures { drawing_height, drawing_width, middle_x, middle_y }
 import ./pointer { Pointer }
 import ./ship { Sea, Ship }
 import ./shot { bat_height, bat_reach, shot_at }
@@ -20,8 +21,9 @@ import ./smears { Smears }
 import ./trimmings { Bunting, Trimmings }
 
 live first_deck = game.crossing.start().deck
-live middle = Point { x: 465.0, y: F64(@first_deck.ground.size * 50 - 10) }
-live view_box = "{@middle.moved(-575.0, -375.0).pair()} 1150 750"
+live middle = Point { x: middle_x, y: middle_y(@first_deck.ground.size) }
+live top_left = @middle.moved(-drawing_width / 2.0, -drawing_height / 2.0)
+live view_box = "{@top_left.pair()} {drawing_width} {drawing_height}"
 live instant = frame_at(game.log, playhead.at)
 live lean = @instant.lean()
 live struck = shot_at(game.log, playhead.at, preview.move)
@@ -31,7 +33,12 @@ live aimed = if hand.tool == :swing and playhead.is_still { preview.course } els
 live shows_ghosts = playhead.is_still and (preview.tilts_ahead > 1 or not game.rally.is_over())
 
 pub view Scene() {
-  <div class="scene" class.looking-ahead={preview.tilts_ahead > 1}>
+  <div
+    class="scene"
+    class.looking-ahead={preview.tilts_ahead > 1}
+    style.--units-across="{drawing_width}"
+    style.--units-down="{drawing_height}"
+  >
     <Layers/>
     <Mumble/>
   </div>

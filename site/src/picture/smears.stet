@@ -1,8 +1,9 @@
 // The soft marks that moving things leave, which fade over the next few turns.
 import ../rules/deck { Kind, Shape }
 import ../rules/logbook { Logbook }
-import ./chalk { Point, center, square_size, wobble }
+import ./chalk { Point, center, wobble }
 import ./frame { Frame, frame_at }
+import ./measures { square_size }
 
 const turns_to_fade = 3
 
