@@ -2,7 +2,7 @@
 """Presses the browser's Back in the built site, since a page test never keeps a page that it has left."""
 import unittest
 
-from chromium import open_site
+from drivers.built_site import open_site
 
 
 class Back(unittest.TestCase):

@@ -4,8 +4,8 @@ import base64
 import statistics
 import unittest
 
-from chromium import open_site
-from screenshots import read_png
+from drivers.built_site import open_site
+from drivers.png import read_png
 
 THEMES = ["light", "dark"]
 

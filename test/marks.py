@@ -2,11 +2,8 @@
 """Reads screenshots for the marks that a player plans by."""
 import unittest
 
-from screenshots import has_white, photograph
-
-
-def is_white(red, green, blue):
-    return min(red, green, blue) >= 250
+from drivers.png import has_white, is_white
+from drivers.poses import photograph
 
 
 def is_green(red, green, blue):
@@ -74,4 +71,5 @@ class Marks(unittest.TestCase):
         self.assertEqual([name for name, rows in pointers if not has_white(rows)], [])
 
 
-unittest.main()
+if __name__ == "__main__":
+    unittest.main()

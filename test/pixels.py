@@ -3,7 +3,8 @@
 import os
 import unittest
 
-from screenshots import has_white, photograph
+from drivers.png import has_white
+from drivers.poses import photograph
 
 SMALL_PHONES = ["320, 480", "568, 320"]
 
@@ -54,4 +55,5 @@ class Pixels(unittest.TestCase):
         self.expect_all(has_a_mark, *poses)
 
 
-unittest.main()
+if __name__ == "__main__":
+    unittest.main()

@@ -3,16 +3,14 @@
 import time
 import unittest
 
-from chromium import open_site
+from drivers.built_site import open_site
 
 NO_SERVE = "I can't see a serve in the next ten turns. There was a way at turn"
 
-# Asks him, and gives his answer, the seconds that it took, and the longest that the page stalled.
-ASK = """new Promise(done => {
+# Listens for his answer, and gives it, the seconds that it took, and the longest that the page stalled.
+LISTEN = """window.heard = new Promise(done => {
   const start = performance.now()
   let last = start, stall = 0
-  const button = [...document.querySelectorAll("button")].find(it => it.textContent == "How am I doing?")
-  button.click()
   const timer = setInterval(() => {
     const now = performance.now(), said = document.querySelector(".answer")?.textContent.slice(1, -1)
     stall = Math.max(stall, now - last)
@@ -21,11 +19,17 @@ ASK = """new Promise(done => {
     clearInterval(timer)
     done([said, (now - start) / 1000, stall / 1000])
   }, 10)
-})"""
+}); undefined"""
 
 
-class Waits(unittest.TestCase):
-    def test_each_case_is_answered_within_five_seconds(self):
+def ask(tab):
+    tab.run(LISTEN)
+    tab.press("How am I doing?")
+    return tab.run("window.heard")
+
+
+class Steward(unittest.TestCase):
+    def test_he_answers_within_five_seconds(self):
         with open_site() as tab:
             for crossing, moves, answer in [
                 ("Nod Point", "n .", "It can be done in 14 more turns. That would earn a star."),
@@ -40,7 +44,7 @@ class Waits(unittest.TestCase):
             ]:
                 with self.subTest(crossing=crossing, moves=moves):
                     tab.open_rally(crossing, moves)
-                    said, seconds, stall = tab.run(ASK)
+                    said, seconds, stall = ask(tab)
                     print(f"{crossing}, {moves}: {seconds:.2f} s, stalled for {stall:.2f} s")
                     self.assertEqual(said, answer)
                     self.assertLess(seconds, 5)

@@ -1,4 +1,4 @@
-"""Drives the built site in Chromium, for the scripts beside this."""
+"""Drives the built site in Chromium, with its real clock, worker and history."""
 import contextlib
 import functools
 import http.server
