@@ -43,7 +43,8 @@ nav { display: flex; flex: none; gap: 6px }
 }
 
 /* In a small, wide window, the board stays put at the window's height, and all else is beside it.
-   Under 568 across, that would leave no room for ten tilts. */
+   Under 568 across, that would leave no room for ten tilts. Other sheets repeat these bounds, and
+   test/stylesheets.py checks that they agree. */
 @media (orientation: landscape) and (568px <= width <= 1000px) and (max-height: 680px) {
   .slate {
     display: grid;
