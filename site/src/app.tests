@@ -1,9 +1,25 @@
 // The page as a whole, from a first rally to the end of the voyage.
 import test_tabs { css, open_tab }
-import ./helpers { Silence, is_at, play, score, status }
+import ./helpers { Silence, first_score, is_at, play, press_all, score, status }
 import ./rules/voyage { crossings }
 
 with test_tabs, Speaker = Silence {}
+
+test "the first rally goes as README.md shows it" {
+  tab = open_tab("/")
+  for (keys, line) in [
+    ("s", "Choose which way to hit. With the keys, the arrows aim and Space swings."),
+    ("space", "The ball needs the table under the cross in 2 turns."),
+    ("space space", "The ball needs Mr. Fenn in the ring in 2 turns."),
+    ("space space", "The ball needs the table under the cross in 3 turns."),
+    ("space space space space space", "Rally complete in 10 turns. It can't be done in fewer."),
+  ] {
+    press_all(tab, keys)
+    expect status(tab) == line
+  }
+
+  expect tab.is_visible("Sail on") and first_score(tab) == "★ 10 turns"
+}
 
 test "the first rally can be played with the buttons, and is reported as it goes" {
   tab = open_tab("/")
