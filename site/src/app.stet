@@ -33,7 +33,7 @@ view Page() {
     on.focusin={keys.forget_tab()}
     on.pointerdown={
       keys.forget_tab()
-      pointing.note_press(pointing.device_of(event))
+      pointing.note_press(pointing.device_of(event.touch))
     }
   >
     <header>

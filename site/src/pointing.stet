@@ -8,13 +8,15 @@ import ./spots { Spot }
 // A pen acts as a mouse.
 pub type Device = mouse | finger | keys
 
-pub fn device_of(event: PointerEvent) -> Device {
-  if event.touch { :finger } else { :mouse }
+// A view passes just `event.touch`, since filling in a whole event would make the browser lay out
+// the page on every move of the mouse.
+pub fn device_of(is_touch: Bool) -> Device {
+  if is_touch { :finger } else { :mouse }
 }
 
-// The window's own events are of another type.
+// The window's own events are of another type, which has no `touch`.
 fn device_on_window(event: browser.PointerEvent) -> Device {
-  if event.pointer_type == "touch" { :finger } else { :mouse }
+  device_of(event.pointer_type == "touch")
 }
 
 data Pointers {
@@ -47,7 +49,7 @@ fn open_move_on(spot: Spot) -> Move? {
 // Every change to the pointers comes here, so that the bat is aimed at any swing that comes under
 // the mouse, and stays that way when the mouse leaves.
 fn change_to(next: Pointers) {
-  @pointers = next
+  if next != @pointers { @pointers = next }
   if @pointed_move is some(:swing(way)) { bat.aim_at(way) }
 }
 

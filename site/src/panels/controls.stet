@@ -46,8 +46,8 @@ view PadButton(way: Heading?) {
     aria-label={words.for_move(@move)}
     class.bright={@move is :swing(_) and @move == hand.ready_move}
     class.suggested={watch.next_move == @move}
-    on.pointerover={pointing.note_arrival(device_of(event), :button(way))}
-    on.pointermove={pointing.note_slide(device_of(event), :button(way))}
+    on.pointerover={pointing.note_arrival(device_of(event.touch), :button(way))}
+    on.pointermove={pointing.note_slide(device_of(event.touch), :button(way))}
     on.click={player.pick(@move)}
   >
     if way is none { "Wait" } else { <Arrow heading={way}/> }

@@ -11,14 +11,14 @@ pub view Tilts() {
     // A finger leaves as soon as it's lifted, so what it chose stays until the next move.
     <ol
       aria-labelledby="tilts-title"
-      on.pointerleave={if device_of(event) == :mouse { preview.look_ahead(1) }}
+      on.pointerleave={if device_of(event.touch) == :mouse { preview.look_ahead(1) }}
     >
       for later, tilt in game.rally.coming_tilts(preview.tilts_shown) key game.rally.turn + later {
         <li
           class.looked-at={later + 1 == preview.tilts_ahead}
           style.left="{later * 10}%"
           on.pointerenter={
-            if not pointing.is_resting(device_of(event)) { preview.look_ahead(later + 1) }
+            if not pointing.is_resting(device_of(event.touch)) { preview.look_ahead(later + 1) }
           }
           on.pointermove={preview.look_ahead(later + 1)}
         >

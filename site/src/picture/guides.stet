@@ -38,8 +38,8 @@ pub view Target(move: Move, rally: Rally, ...g) {
         transform={corner(square).translation()}
         width={square_size}
         height={square_size}
-        on.pointerover={pointing.note_arrival(device_of(event), :square(square))}
-        on.pointermove={pointing.note_slide(device_of(event), :square(square))}
+        on.pointerover={pointing.note_arrival(device_of(event.touch), :square(square))}
+        on.pointermove={pointing.note_slide(device_of(event.touch), :square(square))}
       />
     }
     <Sign move={move} rally={rally}/>
